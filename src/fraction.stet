@@ -1,0 +1,65 @@
+// Exact fractions for kinship. Kinship only ever halves, so each denominator is a power of two.
+// Every generation can add two bits to it, which soon outgrows an Int.
+import big { Nat, power }
+
+// The number `numerator / 2^exponent`.
+pub type Fraction { pub readonly numerator: Nat, pub readonly exponent: Size }
+  // It's in lowest terms.
+  claim @exponent == 0 or @numerator.value() % 2 == 1
+
+// A fraction as it's written on paper, with no limit and nothing canceled, for claims.
+pub spec data Ratio { top: Int, bottom: Int }
+
+pub spec fn mean_of(a: Ratio, b: Ratio) -> Ratio {
+  Ratio { top: a.top * b.bottom + b.top * a.bottom, bottom: 2 * a.bottom * b.bottom }
+}
+
+pub spec fn Fraction.equals(self, ratio: Ratio) -> Bool {
+  ratio.bottom > 0 and @numerator.value() * ratio.bottom == ratio.top * power(2, @exponent)
+}
+
+pub fn Fraction.whole(n: u64) -> Fraction {
+  claim result.equals(Ratio { top: n, bottom: 1 })
+
+  Fraction { numerator: Nat.from_u64(n), exponent: 0 }
+}
+
+// Returns the number that's halfway between the two.
+pub fn mean(a: Fraction, b: Fraction) -> Fraction {
+  claim result.equals(mean_of(a.ratio(), b.ratio()))
+
+  common = max(a.exponent, b.exponent)
+  sum = a.numerator.shl(common - a.exponent).add(b.numerator.shl(common - b.exponent))
+  proof exponents_add(a.exponent, common - a.exponent)
+  proof exponents_add(b.exponent, common - b.exponent)
+  in_lowest_terms(sum, common + 1)
+}
+
+pub spec fn Fraction.ratio(self) -> Ratio {
+  Ratio { top: @numerator.value(), bottom: power(2, @exponent) }
+}
+
+proof fn exponents_add(m: Int, n: Int) {
+  require m >= 0, n >= 0
+  claim power(2, m + n) == power(2, m) * power(2, n)
+}
+
+fn in_lowest_terms(take top: Nat, halvings: Size) -> Fraction {
+  claim result.equals(Ratio { top: (old top).value(), bottom: power(2, halvings) })
+
+  var numerator = top, exponent = halvings
+  while exponent > 0 and not numerator.is_odd() {
+    invariant numerator.value() * power(2, halvings) == (old top).value() * power(2, exponent)
+
+    numerator = numerator.shr(1)
+    exponent -= 1
+  }
+
+  Fraction { numerator, exponent }
+}
+
+pub Fraction is Shown {
+  fn text(self) -> Text {
+    if @exponent == 0 { "{@numerator}" } else { "{@numerator}/{Nat.from_u64(1).shl(@exponent)}" }
+  }
+}

@@ -1,0 +1,16 @@
+const zero = Fraction.whole(0)
+const one = Fraction.whole(1)
+
+test "a fraction is printed in lowest terms" {
+  half = mean(zero, one)
+  expect "{mean(zero, zero)} {mean(one, one)} {half}" == "0 1 1/2"
+  expect "{mean(half, one)}" == "3/4"
+  expect "{mean(mean(half, one), mean(half, zero))}" == "1/2"
+}
+
+test "nothing is lost beyond 64 bits" {
+  var tiny = one
+  for _ in 0..70 { tiny = mean(tiny, zero) }
+  expect "{tiny}" == "1/1180591620717411303424"
+  expect "{mean(tiny, one)}" == "1180591620717411303425/2361183241434822606848"
+}
