@@ -1,0 +1,57 @@
+// Calculates kinship on demand. A table of every pair would be too large for an orchard of
+// seedlings, where each tree is its own clone and only its neighbors matter.
+import ./fraction { Fraction, mean }
+import ./pedigree { CloneId, Pedigree, kinship_is_symmetric }
+
+// Each pair in `known` has the later clone first, so both directions share one entry.
+pub type Kinships { pub readonly pedigree: Pedigree, known: Map<(CloneId, CloneId), Fraction> }
+  claim every pair, kinship in @known { kinship.equals(@pedigree.true_kinship(pair.0, pair.1)) }
+
+pub fn Kinships.new(take pedigree: Pedigree) -> Kinships { Kinships { pedigree, known: Map() } }
+
+// The pairs that are waiting are kept in a list, so that no pedigree is too deep for the stack.
+pub fn Kinships.between(edit self, a: CloneId, b: CloneId) -> Fraction {
+  require a < @pedigree.clones.size, b < @pedigree.clones.size
+  claim result.equals(@pedigree.true_kinship(a, b))
+  claim @pedigree == old @pedigree
+
+  proof kinship_is_symmetric(@pedigree, a, b)
+  var waiting = List<(CloneId, CloneId)>()
+  loop {
+    pair = waiting.last() else later_first(a, b)
+    kinship = @work_out(pair.0, pair.1) catch Needs(needed) {
+      waiting.push(needed.pair)
+      continue
+    }
+
+    @known[pair] = kinship
+    if waiting.pop() is none { return kinship }
+  }
+}
+
+// This pair's kinship has to be worked out first.
+type Needs { pair: (CloneId, CloneId) }
+
+fn later_first(a: CloneId, b: CloneId) -> (CloneId, CloneId) { (max(a, b), min(a, b)) }
+
+fn Kinships.work_out(self, later: CloneId, earlier: CloneId) -> Fraction {
+  require earlier <= later < @pedigree.clones.size
+  claim if succeeds { result.equals(@pedigree.true_kinship(later, earlier)) }
+
+  if @known.get((later, earlier)) is some(kinship) { return kinship }
+  clone = @pedigree.clones[later]
+  if later == earlier {
+    mean(Fraction.whole(1), @look_up(clone.mother, clone.father))
+  } else {
+    mean(@look_up(clone.mother, earlier), @look_up(clone.father, earlier))
+  }
+}
+
+fn Kinships.look_up(self, a: CloneId?, b: CloneId?) -> Fraction {
+  claim if succeeds { result.equals(@pedigree.true_kinship(a, b)) }
+
+  proof kinship_is_symmetric(@pedigree, a, b)
+  (some(x), some(y)) = (a, b) else return Fraction.whole(0)
+  pair = later_first(x, y)
+  @known.get(pair) else fail Needs { pair }
+}

@@ -1,0 +1,44 @@
+// Who descends from whom, and what kinship means.
+import ./fraction { Ratio, mean_of }
+
+// A genetic individual, as its position in the pedigree. All grafted copies of a tree share one.
+pub type CloneId = Size
+
+// A parent that's none is unknown, and is taken to be related to nobody.
+pub data Clone { name: Text, mother: CloneId? = none, father: CloneId? = none }
+
+// Parents come before their offspring, so no clone is its own ancestor.
+pub type Pedigree { pub readonly clones: List<Clone> = [] }
+  claim every id, clone in @clones { is_before(clone.mother, id) and is_before(clone.father, id) }
+
+fn is_before(parent: CloneId?, id: Int) -> Bool { parent is none or (parent is some(p) and p < id) }
+
+pub fn Pedigree.new() -> Pedigree { Pedigree {} }
+
+pub fn Pedigree.add(edit self, take clone: Clone) -> CloneId {
+  require is_before(clone.mother, @clones.size), is_before(clone.father, @clones.size)
+
+  @clones.push(clone)
+  @clones.size - 1
+}
+
+// The textbook definition of kinship: the chance that a gene drawn from `a` and one drawn from `b`
+// are copies of one ancestor's gene. The later of the two is replaced by its parents.
+pub spec fn Pedigree.true_kinship(self, a: CloneId?, b: CloneId?) -> Ratio {
+  decreases (a else -1) + (b else -1) + 2
+  claim result.bottom > 0 and 0 <= result.top <= result.bottom
+
+  (some(x), some(y)) = (a, b) else return Ratio { top: 0, bottom: 1 }
+  if max(x, y) >= @clones.size { return Ratio { top: 0, bottom: 1 } }
+  if x == y {
+    mean_of(Ratio { top: 1, bottom: 1 }, @true_kinship(@clones[x].mother, @clones[x].father))
+  } else if x > y {
+    mean_of(@true_kinship(@clones[x].mother, b), @true_kinship(@clones[x].father, b))
+  } else {
+    mean_of(@true_kinship(a, @clones[y].mother), @true_kinship(a, @clones[y].father))
+  }
+}
+
+pub proof fn kinship_is_symmetric(pedigree: Pedigree, a: CloneId?, b: CloneId?) {
+  claim pedigree.true_kinship(a, b) == pedigree.true_kinship(b, a)
+}
