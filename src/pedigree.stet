@@ -8,7 +8,7 @@ pub type CloneId = Size
 pub data Clone { name: Text, mother: CloneId? = none, father: CloneId? = none }
 
 // Parents come before their offspring, so no clone is its own ancestor.
-pub type Pedigree { pub readonly clones: List<Clone> = [] }
+pub type Pedigree { pub readonly clones: List<Clone> = [], ids: Map<Text, CloneId> = Map() }
   claim every id, clone in @clones { is_before(clone.mother, id) and is_before(clone.father, id) }
 
 fn is_before(parent: CloneId?, id: Int) -> Bool { parent is none or (parent is some(p) and p < id) }
@@ -17,10 +17,15 @@ pub fn Pedigree.new() -> Pedigree { Pedigree {} }
 
 pub fn Pedigree.add(edit self, take clone: Clone) -> CloneId {
   require is_before(clone.mother, @clones.size), is_before(clone.father, @clones.size)
+  require not @ids.has(clone.name)
 
+  id = @clones.size
+  @ids[clone.name] = id
   @clones.push(clone)
-  @clones.size - 1
+  id
 }
+
+pub fn Pedigree.find(self, name: Str) -> CloneId? { @ids.get(name) }
 
 // The textbook definition of kinship: the chance that a gene drawn from `a` and one drawn from `b`
 // are copies of one ancestor's gene. The later of the two is replaced by its parents.

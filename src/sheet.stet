@@ -1,0 +1,71 @@
+// Reads a CSV file as people keep one: columns in any order and any case, spaces around cells, and
+// further columns and empty rows, which are ignored.
+import csv
+
+// What's wrong with a file. The line is none if no one line is at fault.
+pub data Mistake { file: Text, line: Int?, message: Text }
+
+pub Mistake is Shown {
+  fn text(self) -> Text {
+    if @line is some(line) { "{@file}, line {line}: {@message}" } else { "{@file}: {@message}" }
+  }
+}
+
+pub type Row { file: Text, pub readonly line: Int, cells: Map<Text, Text> }
+
+pub fn rows(file: Str, text: Str, columns: [Str]) -> List<Row> {
+  read_rows(file, text, columns) catch csv.ParseError(e) {
+    fail Mistake { file, line: e.line, message: "{e.kind.message()}" }
+  }
+}
+
+fn read_rows(file: Str, text: Str, columns: [Str]) -> List<Row> {
+  var reader = csv.named_reader(text, ',')
+  reader.rename_columns(name => name.trim().lower_ascii())
+  for column in columns {
+    if not reader.names.any(name => name == column) {
+      message = "there's no column \"{column}\". The first row has to name {columns.join(", ")}"
+      fail Mistake { file, line: none, message }
+    }
+  }
+
+  var found = List<Row>()
+  while reader.next() {
+    if reader.row.all(cell => cell.is_blank()) { continue }
+    var cells = Map<Text, Text>()
+    for column in columns {
+      cells[column] = (reader.get(column) else panic("every row has every column")).trim()
+    }
+
+    found.push(Row { file, line: reader.line, cells })
+  }
+
+  found
+}
+
+pub fn Row.mistake(self, message: Str) -> Mistake { Mistake { file: @file, line: @line, message } }
+
+// Returns none if the cell is empty.
+pub fn Row.optional(self, column: Str) -> Str? {
+  cell = @cells.get(column) else panic("only the columns that were asked for are read")
+  if cell.is_empty() { none } else { cell }
+}
+
+pub fn Row.required(self, column: Str) -> Str {
+  @optional(column) else fail @mistake("\"{column}\" is empty")
+}
+
+// Returns each row's position by its cell in `column`, which no two rows may share.
+pub fn index_by(rows: [Row], column: Str) -> Map<Text, Size> {
+  var positions = Map<Text, Size>()
+  for at, row in rows {
+    name = row.required(column)
+    if positions.get(name) is some(first) {
+      fail row.mistake("{column} \"{name}\" is already on line {rows[first].line}")
+    }
+
+    positions[name] = at
+  }
+
+  positions
+}
