@@ -1,9 +1,14 @@
 // Turns the text of an orchard's files into checked values, or fails with a `sheet.Mistake`.
 import graph
+import time { Date }
+import ./flowering { Period }
 import ./pedigree { Clone, CloneId, Pedigree }
-import ./sheet { Row }
+import ./sheet { Mistake, Row }
+import ./weighting { Amount, Band, Distance, Meters, Weight, Weighting }
 
 pub const pedigree_file = "pedigree.csv"
+pub const flowering_file = "flowering.csv"
+pub const weights_file = "weights.csv"
 
 pub fn read_pedigree(text: Str) -> Pedigree {
   rows = sheet.rows(pedigree_file, text, ["clone", "mother", "father"])
@@ -47,3 +52,53 @@ fn parents_first(rows: [Row]) -> List<Int> {
     }
   }
 }
+
+pub fn read_flowering(text: Str, pedigree: Pedigree) -> Map<CloneId, Period> {
+  rows = sheet.rows(flowering_file, text, ["clone", "start", "end"])
+  _ = sheet.index_by(rows, "clone")
+  var periods = Map<CloneId, Period>()
+  for row in rows {
+    clone = read_clone(row, pedigree)
+    periods[clone] = Period.between(read_date(row, "start"), read_date(row, "end"))
+      else fail row.invalid("end", "on or after the start, and less than a year after it")
+  }
+
+  periods
+}
+
+fn read_clone(row: Row, pedigree: Pedigree) -> CloneId {
+  name = row.required("clone")
+  pedigree.find(name) else fail row.mistake("clone \"{name}\" isn't in {pedigree_file}")
+}
+
+fn read_date(row: Row, column: Str) -> Date {
+  Date.read(row.required(column)) else fail row.invalid(column, "a date such as 2026-05-17")
+}
+
+pub fn read_weights(text: Str) -> Weighting {
+  var bands = List<Band>()
+  for row in sheet.rows(weights_file, text, ["up_to", "weight"]) {
+    up_to = parse_distance(row.required("up_to"))
+      else fail row.invalid("up_to", "from 0.001 to 1000000 meters")
+    if bands.last() is some(nearer) and up_to <= nearer.up_to {
+      fail row.invalid("up_to", "farther than in the row above")
+    }
+
+    weight = parse_weight(row.required("weight"))
+      else fail row.invalid("weight", "from 0 to 1000000, with at most 6 decimal places")
+    bands.push(Band { up_to, weight })
+  }
+
+  if bands.all(band => band.weight == 0) {
+    fail Mistake { file: weights_file, line: none, message: "no distance has a weight above 0" }
+  }
+
+  Weighting { bands }
+}
+
+// Surveying software writes many decimal places, so this rounds to the millimeter.
+fn parse_meters(text: Str) -> Meters? { Meters.from_float(try text.to_float(), :half_even) }
+
+fn parse_distance(text: Str) -> Distance? { Distance.of(try parse_meters(text)) }
+
+fn parse_weight(text: Str) -> Weight? { Weight.of(try Amount.read(text)) }

@@ -45,6 +45,10 @@ fn read_rows(file: Str, text: Str, columns: [Str]) -> List<Row> {
 
 pub fn Row.mistake(self, message: Str) -> Mistake { Mistake { file: @file, line: @line, message } }
 
+pub fn Row.invalid(self, column: Str, expected: Str) -> Mistake {
+  @mistake("{column} \"{@optional(column) else ""}\" has to be {expected}")
+}
+
 // Returns none if the cell is empty.
 pub fn Row.optional(self, column: Str) -> Str? {
   cell = @cells.get(column) else panic("only the columns that were asked for are read")

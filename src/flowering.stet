@@ -1,0 +1,29 @@
+// When a clone flowers. That comes round every year, so records from different years can be
+// compared.
+import time { Date }
+
+// A day of any year, written as a number: 517 is May 17.
+pub type Day = Int where 101 <= it <= 1231
+
+// Both days are included. If `last` is less than `first`, the period runs over New Year.
+pub data Period { first: Day, last: Day }
+
+// Returns none unless `end` is on or after `start`, and less than a year after it.
+pub fn Period.between(start: Date, end: Date) -> Period? {
+  period = Period { first: day_of(start), last: day_of(end) }
+  new_years = if period.last < period.first { 1 } else { 0 }
+  if end.year - start.year == new_years { period } else { none }
+}
+
+fn day_of(date: Date) -> Day { 100 * Int(date.month) + date.day }
+
+pub fn Period.has(self, day: Day) -> Bool {
+  if @first <= @last { @first <= day <= @last } else { day >= @first or day <= @last }
+}
+
+pub fn Period.overlaps(self, other: Period) -> Bool {
+  claim result == any day: Day { @has(day) and other.has(day) }
+
+  prove @has(@first) and other.has(other.first)
+  @has(other.first) or other.has(@first)
+}
