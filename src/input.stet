@@ -2,10 +2,12 @@
 import graph
 import time { Date }
 import ./flowering { Period }
+import ./orchard { Life, Tree }
 import ./pedigree { Clone, CloneId, Pedigree }
 import ./sheet { Mistake, Row }
-import ./weighting { Amount, Band, Distance, Meters, Weight, Weighting }
+import ./weighting { Amount, Band, Coordinate, Distance, Meters, Position, Weight, Weighting }
 
+pub const map_file = "map.csv"
 pub const pedigree_file = "pedigree.csv"
 pub const flowering_file = "flowering.csv"
 pub const weights_file = "weights.csv"
@@ -96,8 +98,50 @@ pub fn read_weights(text: Str) -> Weighting {
   Weighting { bands }
 }
 
+type Status = alive | dead | remove
+
+pub fn read_map(text: Str, pedigree: Pedigree, periods: Map<CloneId, Period>) -> List<Tree> {
+  rows = sheet.rows(map_file, text, ["tree", "clone", "x", "y", "status"])
+  _ = sheet.index_by(rows, "tree")
+  if rows.is_empty() {
+    fail Mistake { file: map_file, line: none, message: "there are no trees" }
+  }
+
+  rows.map(row => read_tree(row, pedigree, periods))
+}
+
+fn read_tree(row: Row, pedigree: Pedigree, periods: Map<CloneId, Period>) -> Tree {
+  clone = read_clone(row, pedigree)
+  status = Status.from_name(row.required("status").lower_ascii())
+    else fail row.invalid("status", "alive, dead or remove")
+  life: Life = match status {
+    :dead => :dead
+    :alive | :remove => {
+      period = periods.get(clone)
+        else fail row.mistake("clone \"{row.required("clone")}\" isn't in {flowering_file}")
+      :alive(period)
+    }
+  }
+
+  Tree {
+    name: row.required("tree"),
+    line: row.line,
+    clone,
+    position: Position { x: read_coordinate(row, "x"), y: read_coordinate(row, "y") },
+    life,
+    is_marked: status is :remove,
+  }
+}
+
+fn read_coordinate(row: Row, column: Str) -> Coordinate {
+  parse_coordinate(row.required(column))
+    else fail row.invalid(column, "from -100000000 to 100000000 meters")
+}
+
 // Surveying software writes many decimal places, so this rounds to the millimeter.
 fn parse_meters(text: Str) -> Meters? { Meters.from_float(try text.to_float(), :half_even) }
+
+fn parse_coordinate(text: Str) -> Coordinate? { Coordinate.of(try parse_meters(text)) }
 
 fn parse_distance(text: Str) -> Distance? { Distance.of(try parse_meters(text)) }
 

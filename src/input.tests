@@ -60,3 +60,35 @@ test "mistakes in the weights" {
   expect weights_mistake("5,{each("-1", "0.0000001", "1000001", "high")}")
     .ends_with("with at most 6 decimal places")
 }
+
+// Only clone A has a flowering period.
+fn map_of(rows: Str) -> List<Tree> {
+  pedigree = read_pedigree(two_clones)
+  periods = read_flowering("clone,start,end\nA,2026-05-01,2026-05-09", pedigree)
+  read_map("tree,clone,x,y,status\n{rows}", pedigree, periods)
+}
+
+fn map_mistake(rows: Str) -> Text {
+  _ = map_of(rows) catch e { return "{e}" }
+  "accepted"
+}
+
+test "a map is read to the millimeter, and a dead tree needs no flowering period" {
+  trees = map_of("T1,A,598123.4567,-0.30000000000000004,Remove\nT2,B,0,0,dead")
+  expect trees[0].position == Position { x: 598123.457, y: -0.3 }
+  expect trees[0].is_marked and trees[0].life == :alive(Period { first: 501, last: 509 })
+  expect trees[1].life == :dead and not trees[1].is_marked
+}
+
+test "mistakes in a map" {
+  expect map_mistake("") == "map.csv: there are no trees"
+  expect map_mistake("T1,A,0,0,alive\nT1,A,5,0,alive")
+    == `map.csv, line 3: tree "T1" is already on line 2`
+  expect map_mistake("T1,C,0,0,alive") == `map.csv, line 2: clone "C" isn't in pedigree.csv`
+  expect map_mistake("T1,B,0,0,alive") == `map.csv, line 2: clone "B" isn't in flowering.csv`
+  expect map_mistake("T1,A,0,0,") == `map.csv, line 2: "status" is empty`
+  expect map_mistake("T1,A,0,0,daed")
+    == `map.csv, line 2: status "daed" has to be alive, dead or remove`
+  expect map_mistake("T1,A,0,{each("100000001", "-1e300", "nan", "north")},alive")
+    .ends_with("has to be from -100000000 to 100000000 meters")
+}
