@@ -4,11 +4,15 @@ import io
 import system
 import ./input
 import ./kinship { Kinships }
+import ./orchard { Orchard, TreeId }
 import ./pedigree { CloneId, Pedigree }
+import ./report
 import ./sheet { Mistake }
 
 // Checks a seed orchard's planting map against its pedigree.
 type Command =
+  // estimate where these trees, or all, get their pollen
+  | sources(folder: cli.File, trees: List<Text>)
   | kinship(folder: cli.File, first: Text, second: Text)  // print the kinship of two clones
 
 Command is cli.Cli
@@ -24,6 +28,37 @@ fn print(text: Str) {
 
 fn read_file(folder: Path, name: Str) -> Text { io.read_text("{folder}/{name}") }
 
+fn read_pedigree(folder: Path) -> Pedigree {
+  input.read_pedigree(read_file(folder, input.pedigree_file))
+}
+
+fn read_orchard(folder: Path, pedigree: Pedigree) -> Orchard {
+  periods = input.read_flowering(read_file(folder, input.flowering_file), pedigree)
+  trees = input.read_map(read_file(folder, input.map_file), pedigree, periods)
+  Orchard(trees, input.read_weights(read_file(folder, input.weights_file)))
+}
+
+fn find_tree(orchard: Orchard, name: Str) -> TreeId {
+  orchard.trees.find_where(tree => tree.name == name)
+    else fail Mistake { file: input.map_file, line: none, message: "there's no tree \"{name}\"" }
+}
+
+fn show_sources(folder: Path, names: [Text]) -> u8 {
+  var kinships = Kinships(read_pedigree(folder))
+  orchard = read_orchard(folder, kinships.pedigree)
+  ids = if names.is_empty() {
+    orchard.in_map_order()
+  } else {
+    names.map(name => find_tree(orchard, name))
+  }
+
+  for at, id in ids {
+    print("{if at > 0 { "\n" } else { "" }}{report.sources(orchard, edit kinships, id)}")
+  }
+
+  0
+}
+
 fn find_clone(pedigree: Pedigree, name: Str) -> CloneId {
   pedigree.find(name) else fail Mistake {
     file: input.pedigree_file,
@@ -33,7 +68,7 @@ fn find_clone(pedigree: Pedigree, name: Str) -> CloneId {
 }
 
 fn show_kinship(folder: Path, first: Str, second: Str) -> u8 {
-  pedigree = input.read_pedigree(read_file(folder, input.pedigree_file))
+  pedigree = read_pedigree(folder)
   (a, b) = (find_clone(pedigree, first), find_clone(pedigree, second))
   var kinships = Kinships(pedigree)
   print("{kinships.between(a, b)}\n")
@@ -42,6 +77,7 @@ fn show_kinship(folder: Path, first: Str, second: Str) -> u8 {
 
 fn run(command: Command) -> u8 {
   match command {
+    :sources(folder, trees) => show_sources(folder.path(), trees)
     :kinship(folder, first, second) => show_kinship(folder.path(), first, second)
   }
 }

@@ -1,10 +1,23 @@
 // These tests run the real main on a simulated machine.
 import server/scenarios { CommandResult, run_command }
 
+const example_map: [u8] = embed "../example/map.csv"
 const example_pedigree: [u8] = embed "../example/pedigree.csv"
+const example_flowering: [u8] = embed "../example/flowering.csv"
+const example_weights: [u8] = embed "../example/weights.csv"
 
 fn with_example(scene: fn()) {
-  scenarios.run(main, autostart: false, files: [("example/pedigree.csv", example_pedigree)], scene)
+  scenarios.run(
+    main,
+    autostart: false,
+    files: [
+      ("example/map.csv", example_map),
+      ("example/pedigree.csv", example_pedigree),
+      ("example/flowering.csv", example_flowering),
+      ("example/weights.csv", example_weights),
+    ],
+    scene,
+  )
 }
 
 fn refusal(message: Str) -> CommandResult {
@@ -20,5 +33,26 @@ test "kinship prints an exact fraction" with scenarios {
     expect run_command("kinship example Aspa Z") == refusal(`pedigree.csv: there's no clone "Z"`)
     expect run_command("kinship nowhere A B")
       == refusal(`"nowhere/pedigree.csv": no such file or folder`)
+  })
+}
+
+// B4 has two copies each of Dal, Foss and Gran around it, at weights 1 and 0.5, and one of Eide.
+test "sources adds up a clone's copies, before and after the removals" with scenarios {
+  expected = """
+    B4 (Aspa) gets pollen from:
+      clone  trees  kinship   share  after removals
+      Dal        2        0  27.27%          42.86%
+      Foss       2        0  27.27%          14.29%
+      Gran       2        0  27.27%          42.86%
+      Eide       1        0  18.18%           0.00%
+
+    C3 (Brekke) is dead.
+
+    """
+  with_example(() => {
+    expect run_command("sources example B4 C3") == CommandResult { stdout: expected }
+    expect run_command("sources example A2").stdout.contains("1/8  25.00%         removed\n")
+    expect run_command("sources example").stdout.lines().count(line => line.contains(" (")) == 15
+    expect run_command("sources example B4 Z9") == refusal(`map.csv: there's no tree "Z9"`)
   })
 }
