@@ -13,7 +13,7 @@ pub fn Kinships.new(take pedigree: Pedigree) -> Kinships { Kinships { pedigree, 
 pub fn Kinships.between(edit self, a: CloneId, b: CloneId) -> Fraction {
   require a < @pedigree.clones.size, b < @pedigree.clones.size
   claim result.equals(@pedigree.true_kinship(a, b))
-  claim @pedigree == old @pedigree
+  claim identical(@pedigree, old @pedigree)
 
   proof kinship_is_symmetric(@pedigree, a, b)
   var waiting = List<(CloneId, CloneId)>()

@@ -2,8 +2,10 @@
 import cli
 import io
 import system
+import ./faults
 import ./input
 import ./kinship { Kinships }
+import ./limits { Limits }
 import ./orchard { Orchard, TreeId }
 import ./pedigree { CloneId, Pedigree }
 import ./report
@@ -11,12 +13,15 @@ import ./sheet { Mistake }
 
 // Checks a seed orchard's planting map against its pedigree.
 type Command =
+  // report the faults, and what the removals would do to them
+  | check(folder: cli.File, Limits)
   // estimate where these trees, or all, get their pollen
   | sources(folder: cli.File, trees: List<Text>)
   | kinship(folder: cli.File, first: Text, second: Text)  // print the kinship of two clones
 
 Command is cli.Cli
 
+const exit_faults_found: u8 = 1
 const exit_bad_input: u8 = 2
 const exit_output_lost: u8 = 3
 
@@ -36,6 +41,14 @@ fn read_orchard(folder: Path, pedigree: Pedigree) -> Orchard {
   periods = input.read_flowering(read_file(folder, input.flowering_file), pedigree)
   trees = input.read_map(read_file(folder, input.map_file), pedigree, periods)
   Orchard(trees, input.read_weights(read_file(folder, input.weights_file)))
+}
+
+fn check(folder: Path, limits: Limits) -> u8 {
+  var kinships = Kinships(read_pedigree(folder))
+  orchard = read_orchard(folder, kinships.pedigree)
+  found = faults.find(orchard, edit kinships, limits)
+  print(report.check(orchard, kinships.pedigree, limits, found))
+  if found.count_at(:after_removals) > 0 { exit_faults_found } else { 0 }
 }
 
 fn find_tree(orchard: Orchard, name: Str) -> TreeId {
@@ -77,6 +90,7 @@ fn show_kinship(folder: Path, first: Str, second: Str) -> u8 {
 
 fn run(command: Command) -> u8 {
   match command {
+    :check(folder, limits) => check(folder.path(), limits)
     :sources(folder, trees) => show_sources(folder.path(), trees)
     :kinship(folder, first, second) => show_kinship(folder.path(), first, second)
   }

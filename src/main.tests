@@ -56,3 +56,16 @@ test "sources adds up a clone's copies, before and after the removals" with scen
     expect run_command("sources example B4 Z9") == refusal(`map.csv: there's no tree "Z9"`)
   })
 }
+
+test "check reports close relatives that pollinate each other" with scenarios {
+  with_example(() => {
+    checked = run_command("check example")
+    expect checked.stdout.contains("A1 (Aspa) and A2 (Brekke)")
+    expect checked.stdout.contains("kinship 1/8, 6.0 m apart\n")
+
+    // C3 is Brekke too, and stands beside B4, which is Aspa. But it's dead.
+    expect not checked.stdout.contains("C3")
+    expect not run_command("check example --close 0.126").stdout.contains("relatives")
+    expect run_command("check example --close 2").exit_code == 2
+  })
+}

@@ -1,10 +1,13 @@
 // Words the results for a terminal.
 import printf
 import unicode { Align }
+import ./faults { Effect, Faults, Relatives }
 import ./kinship { Kinships }
+import ./limits { Limits }
 import ./orchard { Orchard, TreeId }
-import ./pedigree { CloneId, Pedigree }
-import ./pollen { Source }
+import ./pedigree { Pedigree }
+import ./pollen
+import ./weighting
 
 type Percent = Decimal(2)
 
@@ -52,4 +55,57 @@ pub fn sources(orchard: Orchard, edit kinships: Kinships, id: TreeId) -> Text {
   }
 
   section("{name} gets pollen from:", rows, [:left, :right, :right, :right, :right])
+}
+
+table heading(effect: Effect) -> Str {
+  :created => "Faults that the removals would create"
+  :remains => "Faults that the removals would leave"
+  :cleared => "Faults that the removals would clear"
+}
+
+pub fn check(orchard: Orchard, pedigree: Pedigree, limits: Limits, faults: Faults) -> Text {
+  dead = orchard.trees.count(tree => tree.life is :dead)
+  marked = orchard.trees.count(tree => tree.is_marked)
+  trees = orchard.trees.size.with_noun("tree", "trees")
+  var text = "{trees}: {dead} dead, {marked} marked for removal.\n"
+  text.add("Faults are partners with a kinship of {limits.close} or more.\n")
+  for effect in Effect.all {
+    rows = relatives_rows(orchard, pedigree, faults.relatives, effect)
+    if rows.is_empty() { continue }
+    title = if marked > 0 { heading(effect) } else { "Faults" }
+    text.add("\n{section("{title} ({rows.size}):", rows, [])}")
+  }
+
+  text.add("\n{faults.count_at(:now).with_noun("fault", "faults")}")
+  if marked > 0 {
+    text.add(" now, and {faults.count_at(:after_removals)} after the removals")
+  }
+
+  text + ".\n"
+}
+
+fn relatives_rows(
+  orchard: Orchard,
+  pedigree: Pedigree,
+  pairs: [Relatives],
+  effect: Effect,
+) -> List<List<Text>> {
+  pairs
+    .filter(pair => pair.effect == effect)
+    .map(pair => {
+      ids = [pair.first, pair.second].sorted_by(id => orchard.trees[id].line)
+      Relatives { ..pair, first: ids[0], second: ids[1] }
+    })
+    .sorted_by(pair => (orchard.trees[pair.first].line, orchard.trees[pair.second].line))
+    .map(pair => relatives_row(orchard, pedigree, pair))
+}
+
+fn relatives_row(orchard: Orchard, pedigree: Pedigree, pair: Relatives) -> List<Text> {
+  (first, second) = (orchard.trees[pair.first], orchard.trees[pair.second])
+  meters = weighting.approximate_meters(first.position, second.position)
+  [
+    if first.clone == second.clone { "same clone" } else { "relatives" },
+    "{label(orchard, pedigree, pair.first)} and {label(orchard, pedigree, pair.second)}",
+    "kinship {pair.kinship}, {meters.to_fixed(1)} m apart",
+  ]
 }

@@ -35,6 +35,9 @@ pub fn Weighting.between(self, a: Position, b: Position) -> Weight {
   @bands.first_where(band => squared <= square(band.up_to.units))?.weight else 0
 }
 
+// For display only, since it's rounded.
+pub fn approximate_meters(a: Position, b: Position) -> F64 { F64(a.x - b.x).hypot(F64(a.y - b.y)) }
+
 fn squared_millimeters(a: Position, b: Position) -> i128 {
   square(a.x.units - b.x.units) + square(a.y.units - b.y.units)
 }

@@ -1,0 +1,54 @@
+// The limits that say what counts as a fault.
+import big { Nat }
+import cli
+import ./fraction { Fraction, Ratio }
+
+pub data Limits {
+  close: KinshipLimit = half_siblings,  // the least kinship that's too close
+}
+
+pub Limits is cli.Cli { close as "--close KINSHIP" }
+
+// The least kinship that's too close. It's above 0 and at most 1.
+pub data KinshipLimit { top: Int, bottom: Int } where 0 < top <= bottom
+
+pub const half_siblings = KinshipLimit { top: 1, bottom: 8 }
+
+pub KinshipLimit is Shown {
+  fn text(self) -> Text { "{@top}/{@bottom}" }
+}
+
+pub KinshipLimit is FromText {
+  misfit = "must be above 0 and at most 1, as in 1/8 or 0.125"
+
+  fn read(text: Str) -> KinshipLimit? {
+    (top, bottom) = try parse_ratio(text)
+    if not 0 < top <= bottom { return none }
+    common = top.gcd(bottom)
+    KinshipLimit { top: top / common, bottom: bottom / common }
+  }
+}
+
+type FineDecimal = Decimal(18)
+
+fn parse_ratio(text: Str) -> (Int, Int)? {
+  (top, some(bottom)) =
+    text.cut('/') else return ((try FineDecimal.read(text)).units, FineDecimal(1).units)
+  (try top.to_int(), try bottom.to_int())
+}
+
+pub spec fn KinshipLimit.is_reached_by(self, kinship: Ratio) -> Bool {
+  kinship.top * @bottom >= @top * kinship.bottom
+}
+
+pub fn KinshipLimit.is_too_close(self, kinship: Fraction) -> Bool {
+  claim result == @is_reached_by(kinship.ratio())
+
+  scaled_kinship = kinship.numerator.mul(Nat.from_u64(u64(@bottom)))
+  scaled_kinship.compare(Nat.from_u64(u64(@top)).shl(kinship.exponent)) >= 0
+}
+
+pub proof fn comparison_is_exact(limit: KinshipLimit, kinship: Fraction, ratio: Ratio) {
+  require kinship.equals(ratio)
+  claim limit.is_reached_by(kinship.ratio()) == limit.is_reached_by(ratio)
+}
