@@ -4,6 +4,7 @@ import ./kinship { Kinships }
 import ./limits { KinshipLimit, Limits, comparison_is_exact }
 import ./orchard { Orchard, Stage, TreeId }
 import ./pedigree { Pedigree }
+import ./pollen
 
 pub type Effect = created | remains | cleared
 
@@ -14,13 +15,18 @@ table effect_of(is_fault_now: Bool, is_fault_after: Bool) -> Effect? {
   true  | false => :cleared
 }
 
-pub data Faults { relatives: List<Relatives> }
+pub data Faults { relatives: List<Relatives>, isolated: List<Isolated> }
 
 pub fn find(orchard: Orchard, edit kinships: Kinships, limits: Limits) -> Faults {
-  Faults { relatives: close_relatives(orchard, edit kinships, limits.close) }
+  Faults {
+    relatives: close_relatives(orchard, edit kinships, limits.close),
+    isolated: isolated_trees(orchard, limits.min_partners),
+  }
 }
 
-pub fn Faults.count(self, effect: Effect) -> Int { @relatives.count(pair => pair.effect == effect) }
+pub fn Faults.count(self, effect: Effect) -> Int {
+  @relatives.count(pair => pair.effect == effect) + @isolated.count(tree => tree.effect == effect)
+}
 
 pub fn Faults.count_at(self, stage: Stage) -> Int {
   @count(:remains) + @count(if stage is :now { :cleared } else { :created })
@@ -145,6 +151,53 @@ fn relatives_of(
     }
 
     found.push(Relatives { first, second, kinship, effect })
+  }
+
+  found
+}
+
+// A tree with too few partners. They're counted as clones, now and after the removals.
+pub data Isolated { tree: TreeId, partners_now: Size, partners_after: Size, effect: Effect }
+
+spec fn is_isolated(orchard: Orchard, min_partners: Int, id: TreeId, stage: Stage) -> Bool {
+  id < orchard.trees.size
+    and orchard.trees[id].is_standing(stage)
+    and pollen.partner_clones(orchard, id, stage).size < min_partners
+}
+
+spec fn effect_on_tree(orchard: Orchard, min_partners: Int, id: TreeId) -> Effect? {
+  effect_of(
+    is_isolated(orchard, min_partners, id, :now),
+    is_isolated(orchard, min_partners, id, :after_removals),
+  )
+}
+
+fn isolated_trees(orchard: Orchard, min_partners: Int) -> List<Isolated> {
+  claim every fault in result {
+    effect_on_tree(orchard, min_partners, fault.tree) == fault.effect
+  }
+
+  claim every id in 0..orchard.trees.size {
+    if effect_on_tree(orchard, min_partners, id) is not none {
+      any fault in result { fault.tree == id }
+    }
+  }
+
+  // Nobody is warned about a dead tree, or told that a tree they mean to fell will lack pollen.
+  claim every fault in result {
+    orchard.trees[fault.tree].life is not :dead
+      and (fault.effect is :cleared or not orchard.trees[fault.tree].is_marked)
+  }
+
+  var found = List<Isolated>()
+  for id, tree in orchard.trees {
+    partners_now = pollen.partner_clones(orchard, id, :now).size
+    partners_after = pollen.partner_clones(orchard, id, :after_removals).size
+    effect = effect_of(
+      tree.is_standing(:now) and partners_now < min_partners,
+      tree.is_standing(:after_removals) and partners_after < min_partners,
+    ) else continue
+    found.push(Isolated { tree: id, partners_now, partners_after, effect })
   }
 
   found

@@ -5,9 +5,14 @@ import ./fraction { Fraction, Ratio }
 
 pub data Limits {
   close: KinshipLimit = half_siblings,  // the least kinship that's too close
+  min_partners: Count = 3,              // how many other clones each tree needs pollen from
 }
 
-pub Limits is cli.Cli { close as "--close KINSHIP" }
+pub type Count = Int where it >= 0
+
+pub Limits is cli.Cli {
+  close as "--close KINSHIP", min_partners as "--min-partners N"
+}
 
 // The least kinship that's too close. It's above 0 and at most 1.
 pub data KinshipLimit { top: Int, bottom: Int } where 0 < top <= bottom

@@ -69,3 +69,13 @@ test "check reports close relatives that pollinate each other" with scenarios {
     expect run_command("check example --close 2").exit_code == 2
   })
 }
+
+test "check names the removals that would isolate a tree" with scenarios {
+  with_example(() => {
+    checked = run_command("check example")
+    expect checked.exit_code == 1
+    expect checked.stdout.contains("A1 (Aspa)  3 partners now, 2 without A2\n")
+    lenient = run_command("check example --min-partners 1")
+    expect lenient.exit_code == 0 and not lenient.stdout.contains("isolated")
+  })
+}

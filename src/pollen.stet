@@ -26,3 +26,35 @@ pub fn sources(orchard: Orchard, id: TreeId, stage: Stage) -> Map<CloneId, Sourc
 pub fn total_weight(by_clone: Map<CloneId, Source>) -> Amount {
   by_clone.values().sum(source => source.weight)
 }
+
+// The individuals that a tree can cross with. Its own copies aren't among them.
+pub fn partner_clones(orchard: Orchard, id: TreeId, stage: Stage) -> Set<CloneId> {
+  require id < orchard.trees.size
+  claim not result.has(orchard.trees[id].clone)
+  claim every clone: CloneId {
+    if clone != orchard.trees[id].clone {
+      result.has(clone) == any other in 0..orchard.trees.size {
+        orchard.are_partners(id, other, stage) and orchard.trees[other].clone == clone
+      }
+    }
+  }
+
+  partners = orchard.partners(id, stage)
+  var clones = Set<CloneId>()
+  for at, other in partners {
+    invariant every c: CloneId {
+      clones.has(c)
+        == (c != orchard.trees[id].clone
+          and any i in 0..at { orchard.trees[partners[i]].clone == c })
+    }
+
+    clone = orchard.trees[other].clone
+    if clone != orchard.trees[id].clone { clones.add(clone) }
+  }
+
+  prove every i in 0..partners.size {
+    partners.has(partners[i]) and orchard.are_partners(id, partners[i], stage)
+  }
+
+  clones
+}

@@ -1,7 +1,7 @@
 // Words the results for a terminal.
 import printf
 import unicode { Align }
-import ./faults { Effect, Faults, Relatives }
+import ./faults { Effect, Faults, Isolated, Relatives }
 import ./kinship { Kinships }
 import ./limits { Limits }
 import ./orchard { Orchard, TreeId }
@@ -68,9 +68,10 @@ pub fn check(orchard: Orchard, pedigree: Pedigree, limits: Limits, faults: Fault
   marked = orchard.trees.count(tree => tree.is_marked)
   trees = orchard.trees.size.with_noun("tree", "trees")
   var text = "{trees}: {dead} dead, {marked} marked for removal.\n"
-  text.add("Faults are partners with a kinship of {limits.close} or more.\n")
+  text.add("Limits: kinship under {limits.close}, at least {partners(limits.min_partners)}.\n")
   for effect in Effect.all {
     rows = relatives_rows(orchard, pedigree, faults.relatives, effect)
+      + isolated_rows(orchard, pedigree, faults.isolated, effect)
     if rows.is_empty() { continue }
     title = if marked > 0 { heading(effect) } else { "Faults" }
     text.add("\n{section("{title} ({rows.size}):", rows, [])}")
@@ -108,4 +109,34 @@ fn relatives_row(orchard: Orchard, pedigree: Pedigree, pair: Relatives) -> List<
     "{label(orchard, pedigree, pair.first)} and {label(orchard, pedigree, pair.second)}",
     "kinship {pair.kinship}, {meters.to_fixed(1)} m apart",
   ]
+}
+
+fn partners(count: Int) -> Text { count.with_noun("partner", "partners") }
+
+fn isolated_rows(
+  orchard: Orchard,
+  pedigree: Pedigree,
+  trees: [Isolated],
+  effect: Effect,
+) -> List<List<Text>> {
+  trees
+    .filter(fault => fault.effect == effect)
+    .sorted_by(fault => orchard.trees[fault.tree].line)
+    .map(fault => ["isolated", label(orchard, pedigree, fault.tree), isolation(orchard, fault)])
+}
+
+// Names the marked trees that cost this one a partner, so that the plan can be mended.
+fn isolation(orchard: Orchard, fault: Isolated) -> Text {
+  tree = orchard.trees[fault.tree]
+  if tree.is_marked or fault.partners_after == fault.partners_now {
+    return partners(fault.partners_now)
+  }
+
+  kept = pollen.partner_clones(orchard, fault.tree, :after_removals)
+  lost = orchard.partners(fault.tree, :now)
+    .map(id => orchard.trees[id])
+    .filter(other => other.clone != tree.clone and not kept.has(other.clone))
+    .sorted_by(other => other.line)
+    .map(other => other.name)
+  "{partners(fault.partners_now)} now, {fault.partners_after} without {lost.join(", ")}"
 }
