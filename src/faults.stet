@@ -1,10 +1,11 @@
 // Finds an orchard's faults, and what the planned removals would do to each.
 import ./fraction { Fraction }
 import ./kinship { Kinships }
-import ./limits { KinshipLimit, Limits, comparison_is_exact }
+import ./limits { KinshipLimit, Limits, Percent, comparison_is_exact, exceeds }
 import ./orchard { Orchard, Stage, TreeId }
-import ./pedigree { Pedigree }
+import ./pedigree { CloneId, Pedigree }
 import ./pollen
+import ./seed { Crop, Share }
 
 pub type Effect = created | remains | cleared
 
@@ -15,17 +16,25 @@ table effect_of(is_fault_now: Bool, is_fault_after: Bool) -> Effect? {
   true  | false => :cleared
 }
 
-pub data Faults { relatives: List<Relatives>, isolated: List<Isolated> }
+pub data Faults { relatives: List<Relatives>, isolated: List<Isolated>, dominant: List<Dominant> }
 
 pub fn find(orchard: Orchard, edit kinships: Kinships, limits: Limits) -> Faults {
   Faults {
     relatives: close_relatives(orchard, edit kinships, limits.close),
     isolated: isolated_trees(orchard, limits.min_partners),
+    dominant: dominant_parents(
+      kinships.pedigree.clones.size,
+      seed.crop(orchard, :now),
+      seed.crop(orchard, :after_removals),
+      limits.max_share,
+    ),
   }
 }
 
 pub fn Faults.count(self, effect: Effect) -> Int {
-  @relatives.count(pair => pair.effect == effect) + @isolated.count(tree => tree.effect == effect)
+  @relatives.count(pair => pair.effect == effect)
+    + @isolated.count(tree => tree.effect == effect)
+    + @dominant.count(parent => parent.effect == effect)
 }
 
 pub fn Faults.count_at(self, stage: Stage) -> Int {
@@ -198,6 +207,20 @@ fn isolated_trees(orchard: Orchard, min_partners: Int) -> List<Isolated> {
       tree.is_standing(:after_removals) and partners_after < min_partners,
     ) else continue
     found.push(Isolated { tree: id, partners_now, partners_after, effect })
+  }
+
+  found
+}
+
+// A clone that supplies too much of the seed.
+pub data Dominant { clone: CloneId, share_now: Share, share_after: Share, effect: Effect }
+
+fn dominant_parents(clone_count: Size, now: Crop, after: Crop, limit: Percent) -> List<Dominant> {
+  var found = List<Dominant>()
+  for clone in 0..clone_count {
+    (share_now, share_after) = (now.share(clone), after.share(clone))
+    effect = effect_of(exceeds(share_now, limit), exceeds(share_after, limit)) else continue
+    found.push(Dominant { clone, share_now, share_after, effect })
   }
 
   found

@@ -2,16 +2,21 @@
 import big { Nat }
 import cli
 import ./fraction { Fraction, Ratio }
+import ./seed { Share }
 
 pub data Limits {
   close: KinshipLimit = half_siblings,  // the least kinship that's too close
   min_partners: Count = 3,              // how many other clones each tree needs pollen from
+  max_share: Percent = 20,              // how much of the seed one clone may supply
 }
+
+pub type Hundredths = Decimal(2)
+pub type Percent = Hundredths where 0 <= it <= 100, "must be from 0 to 100"
 
 pub type Count = Int where it >= 0
 
 pub Limits is cli.Cli {
-  close as "--close KINSHIP", min_partners as "--min-partners N"
+  close as "--close KINSHIP", min_partners as "--min-partners N", max_share as "--max-share PERCENT"
 }
 
 // The least kinship that's too close. It's above 0 and at most 1.
@@ -56,4 +61,8 @@ pub fn KinshipLimit.is_too_close(self, kinship: Fraction) -> Bool {
 pub proof fn comparison_is_exact(limit: KinshipLimit, kinship: Fraction, ratio: Ratio) {
   require kinship.equals(ratio)
   claim limit.is_reached_by(kinship.ratio()) == limit.is_reached_by(ratio)
+}
+
+pub fn exceeds(share: Share, limit: Percent) -> Bool {
+  i128(share.part) * Percent(100).units > i128(share.whole) * limit.units
 }

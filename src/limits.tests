@@ -11,3 +11,9 @@ test "a kinship right on the limit is too close" {
   expect KinshipLimit { top: 1, bottom: 2 }.is_too_close(half)
   expect not KinshipLimit { top: 500_000_001, bottom: 1_000_000_000 }.is_too_close(half)
 }
+
+test "a share right on the limit is allowed" {
+  expect not exceeds(Share { part: 1, whole: 5 }, 20)
+    and exceeds(Share { part: 1, whole: 5 }, 19.99)
+  expect not exceeds(Share { part: 0, whole: 0 }, 0)
+}

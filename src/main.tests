@@ -1,5 +1,5 @@
 // These tests run the real main on a simulated machine.
-import server/scenarios { CommandResult, run_command }
+import server/scenarios { CommandResult, run_command, write_file }
 
 const example_map: [u8] = embed "../example/map.csv"
 const example_pedigree: [u8] = embed "../example/pedigree.csv"
@@ -75,7 +75,76 @@ test "check names the removals that would isolate a tree" with scenarios {
     checked = run_command("check example")
     expect checked.exit_code == 1
     expect checked.stdout.contains("A1 (Aspa)  3 partners now, 2 without A2\n")
-    lenient = run_command("check example --min-partners 1")
+    lenient = run_command("check example --min-partners 1 --max-share 26")
     expect lenient.exit_code == 0 and not lenient.stdout.contains("isolated")
+  })
+}
+
+test "the example's whole report" with scenarios {
+  expected = """
+    15 trees: 1 dead, 3 marked for removal.
+    Limits: kinship under 1/8, at least 3 partners, at most 20% of the seed.
+
+    Faults that the removals would create (5):
+      isolated  A1 (Aspa)  3 partners now, 2 without A2
+      isolated  A5 (Foss)  3 partners now, 2 without A4
+      isolated  C5 (Gran)  3 partners now, 2 without C4
+      dominant  Dal        19.90% of the seed now, 25.76% after
+      dominant  Gran       16.95% of the seed now, 20.67% after
+
+    Faults that the removals would leave (2):
+      isolated  C1 (Dal)   2 partners
+      isolated  C2 (Haug)  1 partner
+
+    Faults that the removals would clear (2):
+      relatives  A1 (Aspa) and A2 (Brekke)  kinship 1/8, 6.0 m apart
+      dominant   Foss                       20.68% of the seed now, 18.24% after
+
+    4 faults now, and 7 after the removals.
+
+    """
+  with_example(() => {
+    expect run_command("check example") == CommandResult { exit_code: 1, stdout: expected }
+  })
+}
+
+// Two copies of one tree stand beside a third tree, and a fourth is far from them all.
+test "with no tree marked, the faults are in one list" with scenarios {
+  expected = """
+    4 trees: 0 dead, 0 marked for removal.
+    Limits: kinship under 1/8, at least 1 partner, at most 50% of the seed.
+
+    Faults (3):
+      same clone  T1 (Dal) and T2 (Dal)  kinship 1/2, 5.0 m apart
+      isolated    T4 (Foss)              0 partners
+      dominant    Dal                    66.67% of the seed
+
+    3 faults.
+
+    """
+  with_example(() => {
+    rows = "T1,Dal,3,4,alive\nT2,Dal,0,0,alive\nT3,Eide,3,0,alive\nT4,Foss,99,0,alive"
+    write_file("example/map.csv", "tree,clone,x,y,status\n{rows}")
+    expect run_command("check example --min-partners 1 --max-share 50")
+      == CommandResult { exit_code: 1, stdout: expected }
+    expect run_command("sources example T4")
+      == CommandResult { stdout: "T4 (Foss) gets no pollen.\n" }
+  })
+}
+
+test "removing every tree clears every fault" with scenarios {
+  with_example(() => {
+    write_file("example/map.csv", "tree,clone,x,y,status\nT1,Dal,0,0,remove\nT2,Dal,1,0,remove")
+    checked = run_command("check example")
+    expect checked.exit_code == 0
+      and checked.stdout.ends_with("4 faults now, and 0 after the removals.\n")
+  })
+}
+
+test "a mistake in a file stops the check before it prints anything" with scenarios {
+  with_example(() => {
+    write_file("example/map.csv", "tree,clone,x,y,status\nT1,Dal,0,0,alive\nT2,dal,1,0,alive")
+    expect run_command("check example")
+      == refusal(`map.csv, line 3: clone "dal" isn't in pedigree.csv`)
   })
 }

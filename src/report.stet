@@ -1,15 +1,13 @@
 // Words the results for a terminal.
 import printf
 import unicode { Align }
-import ./faults { Effect, Faults, Isolated, Relatives }
+import ./faults { Dominant, Effect, Faults, Isolated, Relatives }
 import ./kinship { Kinships }
-import ./limits { Limits }
+import ./limits { Limits, Percent }
 import ./orchard { Orchard, TreeId }
 import ./pedigree { Pedigree }
 import ./pollen
 import ./weighting
-
-type Percent = Decimal(2)
 
 fn percent(part: Int, whole: Int) -> Text {
   if part == 0 { return "0.00%" }
@@ -68,10 +66,12 @@ pub fn check(orchard: Orchard, pedigree: Pedigree, limits: Limits, faults: Fault
   marked = orchard.trees.count(tree => tree.is_marked)
   trees = orchard.trees.size.with_noun("tree", "trees")
   var text = "{trees}: {dead} dead, {marked} marked for removal.\n"
-  text.add("Limits: kinship under {limits.close}, at least {partners(limits.min_partners)}.\n")
+  text.add("Limits: kinship under {limits.close}, at least {partners(limits.min_partners)}, ")
+  text.add("at most {limits.max_share.text().without_trailing_zeros()}% of the seed.\n")
   for effect in Effect.all {
     rows = relatives_rows(orchard, pedigree, faults.relatives, effect)
       + isolated_rows(orchard, pedigree, faults.isolated, effect)
+      + dominant_rows(pedigree, faults.dominant, effect)
     if rows.is_empty() { continue }
     title = if marked > 0 { heading(effect) } else { "Faults" }
     text.add("\n{section("{title} ({rows.size}):", rows, [])}")
@@ -139,4 +139,21 @@ fn isolation(orchard: Orchard, fault: Isolated) -> Text {
     .sorted_by(other => other.line)
     .map(other => other.name)
   "{partners(fault.partners_now)} now, {fault.partners_after} without {lost.join(", ")}"
+}
+
+fn dominant_rows(pedigree: Pedigree, parents: [Dominant], effect: Effect) -> List<List<Text>> {
+  parents
+    .filter(fault => fault.effect == effect)
+    .sorted_by(fault => pedigree.clones[fault.clone].name[..])
+    .map(fault => ["dominant", pedigree.clones[fault.clone].name, dominance(fault)])
+}
+
+fn dominance(fault: Dominant) -> Text {
+  now = percent(fault.share_now.part, fault.share_now.whole)
+  after = percent(fault.share_after.part, fault.share_after.whole)
+  if now == after and fault.effect is :remains {
+    "{now} of the seed"
+  } else {
+    "{now} of the seed now, {after} after"
+  }
 }
