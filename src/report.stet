@@ -65,7 +65,7 @@ pub fn check(orchard: Orchard, pedigree: Pedigree, limits: Limits, faults: Fault
   dead = orchard.trees.count(tree => tree.life is :dead)
   marked = orchard.trees.count(tree => tree.is_marked)
   trees = orchard.trees.size.with_noun("tree", "trees")
-  var text = "{trees}: {dead} dead, {marked} marked for removal.\n"
+  var text = "{trees}: {dead.with_commas()} dead, {marked.with_commas()} marked for removal.\n"
   text.add("Limits: kinship under {limits.close}, at least {partners(limits.min_partners)}, ")
   text.add("at most {limits.max_share.text().without_trailing_zeros()}% of the seed.\n")
   for effect in Effect.all {
@@ -74,12 +74,12 @@ pub fn check(orchard: Orchard, pedigree: Pedigree, limits: Limits, faults: Fault
       + dominant_rows(pedigree, faults.dominant, effect)
     if rows.is_empty() { continue }
     title = if marked > 0 { heading(effect) } else { "Faults" }
-    text.add("\n{section("{title} ({rows.size}):", rows, [])}")
+    text.add("\n{section("{title} ({rows.size.with_commas()}):", rows, [])}")
   }
 
   text.add("\n{faults.count_at(:now).with_noun("fault", "faults")}")
   if marked > 0 {
-    text.add(" now, and {faults.count_at(:after_removals)} after the removals")
+    text.add(" now, and {faults.count_at(:after_removals).with_commas()} after the removals")
   }
 
   text + ".\n"

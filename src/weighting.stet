@@ -32,6 +32,7 @@ pub fn Weighting.between(self, a: Position, b: Position) -> Weight {
   claim if result > 0 { is_within(a, b, @range()) }
 
   squared = squared_millimeters(a, b)
+  if squared > square(@range().units) { return 0 }  // Most pairs are out of range.
   @bands.first_where(band => squared <= square(band.up_to.units))?.weight else 0
 }
 
