@@ -49,6 +49,11 @@ pub fn Orchard.weight(self, a: TreeId, b: TreeId) -> Weight {
 
 pub fn Orchard.are_partners(self, a: TreeId, b: TreeId, stage: Stage) -> Bool {
   require a < @trees.size, b < @trees.size
+  claim result
+    == (a != b
+      and flower_together(@trees[a], @trees[b])
+      and @weighting.between(@trees[a].position, @trees[b].position) > 0
+      and (stage is :now or not (@trees[a].is_marked or @trees[b].is_marked)))
 
   (:alive(first), :alive(second)) = (@trees[a].life, @trees[b].life) else return false
   a != b
