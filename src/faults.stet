@@ -97,17 +97,6 @@ fn close_relatives(
 
   var found = List<Relatives>()
   for first in 0..orchard.trees.size {
-    invariant identical(kinships.pedigree, pedigree)
-    invariant every pair in found {
-      effect_on_pair(orchard, pedigree, limit, pair.first, pair.second) == pair.effect
-    }
-
-    invariant every a in 0..first {
-      every b in 0..orchard.trees.size {
-        if effect_on_pair(orchard, pedigree, limit, a, b) is not none { lists(found, a, b) }
-      }
-    }
-
     found.append(relatives_of(orchard, edit kinships, limit, first))
   }
 
@@ -136,7 +125,6 @@ fn relatives_of(
   partners = orchard.partners(first, :now)
   var found = List<Relatives>()
   for at, second in partners {
-    invariant identical(kinships.pedigree, pedigree)
     invariant every pair in found {
       effect_on_pair(orchard, pedigree, limit, pair.first, pair.second) == pair.effect
     }

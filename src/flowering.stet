@@ -24,6 +24,7 @@ pub fn Period.has(self, day: Day) -> Bool {
 pub fn Period.overlaps(self, other: Period) -> Bool {
   claim result == any day: Day { @has(day) and other.has(day) }
 
+  // If there's a common day, the start of one of the periods is one.
   prove @has(@first) and other.has(other.first)
   @has(other.first) or other.has(@first)
 }

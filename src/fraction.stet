@@ -49,8 +49,6 @@ fn in_lowest_terms(take top: Nat, halvings: Size) -> Fraction {
 
   var numerator = top, exponent = halvings
   while exponent > 0 and not numerator.is_odd() {
-    invariant numerator.value() * power(2, halvings) == (old top).value() * power(2, exponent)
-
     numerator = numerator.shr(1)
     exponent -= 1
   }

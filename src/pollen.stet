@@ -52,9 +52,5 @@ pub fn partner_clones(orchard: Orchard, id: TreeId, stage: Stage) -> Set<CloneId
     if clone != orchard.trees[id].clone { clones.add(clone) }
   }
 
-  prove every i in 0..partners.size {
-    partners.has(partners[i]) and orchard.are_partners(id, partners[i], stage)
-  }
-
   clones
 }
