@@ -16,6 +16,14 @@ table effect_of(is_fault_now: Bool, is_fault_after: Bool) -> Effect? {
   true  | false => :cleared
 }
 
+// The claims below use `effect_of`, so this says what it means.
+pub proof fn removals_are_blamed_fairly(is_fault_now: Bool, is_fault_after: Bool) {
+  spec effect = effect_of(is_fault_now, is_fault_after)
+  claim (effect is none) == not (is_fault_now or is_fault_after)
+  claim (effect == Effect.created) == (is_fault_after and not is_fault_now)
+  claim (effect == Effect.cleared) == (is_fault_now and not is_fault_after)
+}
+
 pub data Faults { relatives: List<Relatives>, isolated: List<Isolated>, dominant: List<Dominant> }
 
 pub fn find(orchard: Orchard, edit kinships: Kinships, limits: Limits) -> Faults {
@@ -158,7 +166,8 @@ pub data Isolated { tree: TreeId, partners_now: Size, partners_after: Size, effe
 
 spec fn is_isolated(orchard: Orchard, min_partners: Int, id: TreeId, stage: Stage) -> Bool {
   id < orchard.trees.size
-    and orchard.trees[id].is_standing(stage)
+    and orchard.trees[id].life is not :dead
+    and (stage is :now or not orchard.trees[id].is_marked)
     and pollen.partner_clones(orchard, id, stage).size < min_partners
 }
 
