@@ -21,3 +21,25 @@ The spec leaves these open. Each has the answer that the program gives today.
 5. A fault is blamed on the removals only if it isn't there now and would be there after them, and
    every such fault is shown.
 6. A mistake in a file is refused, and never guessed at.
+
+## Other rules
+- Flowering comes round every year, so only the months and days of two periods are compared. A
+  period may run over New Year, and one that ends a year or more after its start is refused.
+- All copies of a clone flower together. One common day makes two trees partners, and a longer
+  overlap doesn't add to the weight.
+- An unknown parent is related to nobody, and isn't inbred. One clone may be both parents.
+- A parent with no row in the pedigree is refused, since a misspelling would hide a relationship.
+- Names are compared exactly, apart from the spaces around them. Column names and statuses may be
+  in any case.
+- A dead tree needs a position and a clone in the pedigree, but no flowering period.
+- Positions and distances are rounded to the millimeter. Coordinates go up to 100,000 km either
+  way, bands to 1,000 km and weights to 1,000,000, with at most six decimal places.
+- A band includes its outer edge. Two trees may share a position, which is in the first band.
+- A map with no trees is refused, and so is a weighting with no weight above 0.
+- Pollen from another copy of a tree's own clone counts among its sources, and sets seed.
+- A share of the seed is estimated from below, to within a billionth, so one that's exactly on the
+  limit is never a fault. Printed percentages are rounded, after the comparison.
+- A fault that the removals would only make worse is listed as one that they leave, with both
+  figures. Removing an isolated tree clears its fault.
+- Within each list, relatives come first and then isolated trees, in the map's order, and then
+  dominant parents by name.
