@@ -12,8 +12,30 @@ pub const pedigree_file = "pedigree.csv"
 pub const flowering_file = "flowering.csv"
 pub const weights_file = "weights.csv"
 
+const pedigree_columns: [Str] = ["clone", "mother", "father"]
+const flowering_columns: [Str] = ["clone", "start", "end"]
+const map_columns: [Str] = ["tree", "clone", "x", "y", "status"]
+
+// The clone has the row's name, and its parents are the clones that the row names.
+spec fn describes_clone(row: Row, clone: Clone, clones: [Clone]) -> Bool {
+  row.optional("clone") == clone.name
+    and names_parent(row.optional("mother"), clone.mother, clones)
+    and names_parent(row.optional("father"), clone.father, clones)
+}
+
+spec fn names_parent(name: Str?, parent: CloneId?, clones: [Clone]) -> Bool {
+  if parent is some(id) { id < clones.size and name == clones[id].name } else { name is none }
+}
+
 pub fn read_pedigree(text: Str) -> Pedigree {
-  rows = sheet.rows(pedigree_file, text, ["clone", "mother", "father"])
+  claim if succeeds {
+    sheet.rows(pedigree_file, text, pedigree_columns) returns rows
+      and every clone in result.clones {
+        any row in rows { describes_clone(row, clone, result.clones) }
+      }
+  }
+
+  rows = sheet.rows(pedigree_file, text, pedigree_columns)
   var pedigree = Pedigree.new()
   for at in parents_first(rows) {
     row = rows[at]
@@ -55,8 +77,24 @@ fn parents_first(rows: [Row]) -> List<Int> {
   }
 }
 
+spec fn describes_period(row: Row, name: Str, period: Period) -> Bool {
+  row.optional("clone") == name
+    and read_date(row, "start") returns start
+    and read_date(row, "end") returns end
+    and Period.between(start, end) == period
+}
+
 pub fn read_flowering(text: Str, pedigree: Pedigree) -> Map<CloneId, Period> {
-  rows = sheet.rows(flowering_file, text, ["clone", "start", "end"])
+  // A clone's period comes from a row with its name.
+  claim if succeeds {
+    sheet.rows(flowering_file, text, flowering_columns) returns rows
+      and every clone, period in result {
+        clone < pedigree.clones.size
+          and any row in rows { describes_period(row, pedigree.clones[clone].name, period) }
+      }
+  }
+
+  rows = sheet.rows(flowering_file, text, flowering_columns)
   _ = sheet.index_by(rows, "clone")
   var periods = Map<CloneId, Period>()
   for row in rows {
@@ -100,8 +138,33 @@ pub fn read_weights(text: Str) -> Weighting {
 
 type Status = alive | dead | remove
 
+// The tree has the row's name, clone and status, and flowers with its clone unless it's dead.
+spec fn describes_tree(
+  row: Row,
+  tree: Tree,
+  pedigree: Pedigree,
+  periods: Map<CloneId, Period>,
+) -> Bool {
+  row.optional("tree") == tree.name
+    and tree.clone < pedigree.clones.size
+    and row.optional("clone") == pedigree.clones[tree.clone].name
+    and row.optional("status") is some(status)
+    and match tree.life {
+      :dead => status.lower_ascii() == "dead" and not tree.is_marked
+      :alive(period) => status.lower_ascii() == (if tree.is_marked { "remove" } else { "alive" })
+        and periods.get(tree.clone) == period
+    }
+}
+
 pub fn read_map(text: Str, pedigree: Pedigree, periods: Map<CloneId, Period>) -> List<Tree> {
-  rows = sheet.rows(map_file, text, ["tree", "clone", "x", "y", "status"])
+  // Each row gives one tree, and no tree is made up.
+  claim if succeeds {
+    sheet.rows(map_file, text, map_columns) returns rows
+      and result.size == rows.size
+      and every at, row in rows { describes_tree(row, result[at], pedigree, periods) }
+  }
+
+  rows = sheet.rows(map_file, text, map_columns)
   _ = sheet.index_by(rows, "tree")
   if rows.is_empty() {
     fail Mistake { file: map_file, line: none, message: "there are no trees" }
@@ -111,6 +174,8 @@ pub fn read_map(text: Str, pedigree: Pedigree, periods: Map<CloneId, Period>) ->
 }
 
 fn read_tree(row: Row, pedigree: Pedigree, periods: Map<CloneId, Period>) -> Tree {
+  claim if succeeds { describes_tree(row, result, pedigree, periods) }
+
   clone = read_clone(row, pedigree)
   status = Status.from_name(row.required("status").lower_ascii())
     else fail row.invalid("status", "alive, dead or remove")

@@ -14,6 +14,13 @@ test "offspring may come before their parents, in a spreadsheet's export" {
     == Clone { name: "C", mother: pedigree.find("A"), father: pedigree.find("B") }
 }
 
+test "a name finds its own clone, and a similar name finds none" {
+  pedigree = read_pedigree("clone,mother,father\nDal,dal,Dal 2\nDal 2,,\ndal,,")
+  name = each("Dal", "dal", "Dal 2")
+  expect pedigree.find(name).map(id => pedigree.clones[id].name) == name
+  expect pedigree.find(each("DAL", "Da", "Dal2", "")) is none
+}
+
 test "mistakes in a pedigree" {
   expect pedigree_mistake("A,,\nA,,") == `pedigree.csv, line 3: clone "A" is already on line 2`
   expect pedigree_mistake("A,,\n,A,") == `pedigree.csv, line 3: "clone" is empty`

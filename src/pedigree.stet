@@ -10,6 +10,9 @@ pub data Clone { name: Text, mother: CloneId? = none, father: CloneId? = none }
 // Parents come before their offspring, so no clone is its own ancestor.
 pub type Pedigree { pub readonly clones: List<Clone> = [], ids: Map<Text, CloneId> = Map() }
   claim every id, clone in @clones { is_before(clone.mother, id) and is_before(clone.father, id) }
+  // Each clone is found by its own name and by no other, so no two clones share a name.
+  claim every id, clone in @clones { @ids.get(clone.name) == id }
+  claim every name, id in @ids { id < @clones.size and @clones[id].name == name }
 
 fn is_before(parent: CloneId?, id: Int) -> Bool { parent is none or (parent is some(p) and p < id) }
 
@@ -18,6 +21,7 @@ pub fn Pedigree.new() -> Pedigree { Pedigree {} }
 pub fn Pedigree.add(edit self, take clone: Clone) -> CloneId {
   require is_before(clone.mother, @clones.size), is_before(clone.father, @clones.size)
   require not @ids.has(clone.name)
+  claim result == old @clones.size and @clones == old @clones + [old clone]
 
   id = @clones.size
   @ids[clone.name] = id
@@ -25,7 +29,12 @@ pub fn Pedigree.add(edit self, take clone: Clone) -> CloneId {
   id
 }
 
-pub fn Pedigree.find(self, name: Str) -> CloneId? { @ids.get(name) }
+pub fn Pedigree.find(self, name: Str) -> CloneId? {
+  claim if result is some(id) { id < @clones.size }
+  claim every id, clone in @clones { (result == id) == (clone.name == name) }
+
+  @ids.get(name)
+}
 
 // The textbook definition of kinship: the chance that a gene drawn from `a` and one drawn from `b`
 // are copies of one ancestor's gene. The later of the two is replaced by its parents.
