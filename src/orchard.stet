@@ -69,6 +69,22 @@ spec fn flower_together(a: Tree, b: Tree) -> Bool {
     and any day: Day { first.has(day) and second.has(day) }
 }
 
+// A tree's partners, found the slow way, by asking about every tree in the orchard.
+pub spec fn Orchard.true_partners(self, id: Int, stage: Stage) -> [Int] {
+  claim every other in result {
+    0 <= id < @trees.size and 0 <= other < @trees.size and @are_partners(id, other, stage)
+  }
+
+  claim every other in 0..@trees.size {
+    if 0 <= id < @trees.size and @are_partners(id, other, stage) { result.has(other) }
+  }
+
+  claim result.strictly_sorted((a, b) => a < b)
+
+  range_list(0, @trees.size)
+    .filter(other => 0 <= id < @trees.size and @are_partners(id, other, stage))
+}
+
 // Returns the trees whose pollen reaches this one.
 pub fn Orchard.partners(self, id: TreeId, stage: Stage) -> List<TreeId> {
   require id < @trees.size
@@ -93,6 +109,23 @@ pub fn Orchard.partners(self, id: TreeId, stage: Stage) -> List<TreeId> {
   }
 
   found
+}
+
+pub proof fn search_is_exact(orchard: Orchard, id: TreeId, stage: Stage, found: [Int]) {
+  require id < orchard.trees.size
+  require every other in found { 0 <= other < orchard.trees.size }
+  require every i in 1..found.size { found[i - 1] < found[i] }
+  require every other in 0..orchard.trees.size {
+    found.has(other) == orchard.are_partners(id, other, stage)
+  }
+
+  claim found == orchard.true_partners(id, stage)
+
+  spec all = orchard.true_partners(id, stage)
+  prove every other in found { found.has(other) and orchard.are_partners(id, other, stage) }
+  prove every other in found { all.has(other) }
+  prove every other in all { found.has(other) }
+  same_members_sorted(found, all, (a, b) => a < b)
 }
 
 pub proof fn partners_are_mutual(orchard: Orchard, a: TreeId, b: TreeId, stage: Stage) {

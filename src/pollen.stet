@@ -1,10 +1,33 @@
 // Estimates where each tree's pollen comes from.
-import ./orchard { Orchard, Stage, TreeId }
+import ./orchard { Orchard, Stage, TreeId, search_is_exact }
 import ./pedigree { CloneId }
 import ./weighting { Amount }
 
 // All the copies of one clone that pollinate a tree, and their weights added up.
 pub data Source { trees: Size = 0, weight: Amount = 0 }
+
+pub spec fn is_copy(orchard: Orchard, id: Int, clone: Int) -> Bool {
+  0 <= id < orchard.trees.size and orchard.trees[id].clone == clone
+}
+
+// The weight that the weighting gives to the distance between two trees, in millionths.
+spec fn millionths(orchard: Orchard, a: Int, b: Int) -> Int {
+  if 0 <= a < orchard.trees.size and 0 <= b < orchard.trees.size {
+    orchard.weight(a, b).units
+  } else {
+    0
+  }
+}
+
+// The weight of the pollen that a tree gets from all the copies of one clone.
+pub spec fn pollen_from(orchard: Orchard, id: Int, clone: Int, stage: Stage) -> Int {
+  orchard.true_partners(id, stage)
+    .sum(other => if is_copy(orchard, other, clone) { millionths(orchard, id, other) } else { 0 })
+}
+
+pub spec fn all_pollen(orchard: Orchard, id: Int, stage: Stage) -> Int {
+  orchard.true_partners(id, stage).sum(other => millionths(orchard, id, other))
+}
 
 pub fn sources(orchard: Orchard, id: TreeId, stage: Stage) -> Map<CloneId, Source> {
   require id < orchard.trees.size
@@ -13,8 +36,39 @@ pub fn sources(orchard: Orchard, id: TreeId, stage: Stage) -> Map<CloneId, Sourc
       == orchard.partners(id, stage).any(other => orchard.trees[other].clone == clone)
   }
 
+  // A source counts each copy of its clone that's a partner, and adds up their weights.
+  claim every clone: CloneId {
+    (result.get(clone)?.trees else 0)
+      == orchard.true_partners(id, stage).count(other => is_copy(orchard, other, clone))
+  }
+
+  claim every clone: CloneId {
+    (result.get(clone)?.weight.units else 0) == pollen_from(orchard, id, clone, stage)
+  }
+
+  claim result.values().sum(source => source.weight.units) == all_pollen(orchard, id, stage)
+
+  partners = orchard.partners(id, stage)
+  proof search_is_exact(orchard, id, stage, partners)
   var found = Map<CloneId, Source>()
-  for other in orchard.partners(id, stage) {
+  for at, other in partners {
+    invariant every clone: CloneId {
+      (found.get(clone)?.trees else 0)
+        == partners[..at].count(each => is_copy(orchard, each, clone))
+    }
+
+    invariant every clone: CloneId {
+      (found.get(clone)?.weight.units else 0)
+        == partners[..at].sum(each => if is_copy(orchard, each, clone) {
+          millionths(orchard, id, each)
+        } else {
+          0
+        })
+    }
+
+    invariant found.values().sum(source => source.weight.units)
+      == partners[..at].sum(each => millionths(orchard, id, each))
+
     edit source = found.get_or_insert(orchard.trees[other].clone, Source {})
     source.trees += 1
     source.weight += orchard.weight(id, other)
@@ -24,6 +78,8 @@ pub fn sources(orchard: Orchard, id: TreeId, stage: Stage) -> Map<CloneId, Sourc
 }
 
 pub fn total_weight(by_clone: Map<CloneId, Source>) -> Amount {
+  claim result.units == by_clone.values().sum(source => source.weight.units)
+
   by_clone.values().sum(source => source.weight)
 }
 
