@@ -21,11 +21,15 @@ spec fn millionths(orchard: Orchard, a: Int, b: Int) -> Int {
 
 // The weight of the pollen that a tree gets from all the copies of one clone.
 pub spec fn pollen_from(orchard: Orchard, id: Int, clone: Int, stage: Stage) -> Int {
+  claim 0 <= result <= all_pollen(orchard, id, stage)
+
   orchard.true_partners(id, stage)
     .sum(other => if is_copy(orchard, other, clone) { millionths(orchard, id, other) } else { 0 })
 }
 
 pub spec fn all_pollen(orchard: Orchard, id: Int, stage: Stage) -> Int {
+  claim result >= orchard.true_partners(id, stage).size
+
   orchard.true_partners(id, stage).sum(other => millionths(orchard, id, other))
 }
 
@@ -47,6 +51,7 @@ pub fn sources(orchard: Orchard, id: TreeId, stage: Stage) -> Map<CloneId, Sourc
   }
 
   claim result.values().sum(source => source.weight.units) == all_pollen(orchard, id, stage)
+  claim result.is_empty() == (all_pollen(orchard, id, stage) == 0)
 
   partners = orchard.partners(id, stage)
   proof search_is_exact(orchard, id, stage, partners)

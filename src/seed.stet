@@ -2,9 +2,10 @@
 //
 // Every tree that gets pollen bears an equal crop. Half of that crop's genes are the tree's own,
 // and its pollen sources share the other half by weight.
+import ./fraction { Ratio }
 import ./orchard { Orchard, Stage }
 import ./pedigree { CloneId }
-import ./pollen
+import ./pollen { all_pollen, is_copy, pollen_from }
 
 // Each father gets a whole number of seeds, rounded down. So a clone's share is never overstated,
 // and is short by less than a billionth.
@@ -16,17 +17,67 @@ pub data Share { part: Int, whole: Int } where 0 <= part <= whole
 // Each seed is counted twice, for its mother and for its father.
 pub type Crop { parentages: Map<CloneId, Int> = Map(), total: Int = 0 }
 
+// How many of the first `trees` trees bear seed.
+spec fn bearers(orchard: Orchard, stage: Stage, trees: Int) -> Int {
+  range_list(0, trees).count(id => all_pollen(orchard, id, stage) > 0)
+}
+
+// How often a clone is a parent of one tree's seeds.
+spec fn parentages_in(orchard: Orchard, id: Int, clone: Int, stage: Stage) -> Int {
+  all = all_pollen(orchard, id, stage)
+  if all <= 0 { return 0 }
+  mothered = if is_copy(orchard, id, clone) { seeds_per_tree } else { 0 }
+  mothered + seeds_per_tree * pollen_from(orchard, id, clone, stage) / all
+}
+
+spec fn parentages_of(orchard: Orchard, clone: Int, stage: Stage, trees: Int) -> Int {
+  range_list(0, trees).sum(id => parentages_in(orchard, id, clone, stage))
+}
+
+// A clone's share of the whole crop, in whole seeds. It's 0/0 if there's no crop.
+pub spec fn estimated_share(orchard: Orchard, clone: Int, stage: Stage) -> Ratio {
+  Ratio {
+    top: parentages_of(orchard, clone, stage, orchard.trees.size),
+    bottom: 2 * seeds_per_tree * bearers(orchard, stage, orchard.trees.size),
+  }
+}
+
+pub spec fn Share.ratio(self) -> Ratio { Ratio { top: @part, bottom: @whole } }
+
+pub spec fn Crop.ratio(self, clone: CloneId) -> Ratio {
+  Ratio { top: @parentages.get(clone) else 0, bottom: @total }
+}
+
 pub fn crop(orchard: Orchard, stage: Stage) -> Crop {
+  claim every clone: CloneId {
+    result.ratio(clone) == estimated_share(orchard, clone, stage)
+  }
+
   var estimate = Crop {}
   for id, tree in orchard.trees {
+    invariant estimate.total == 2 * seeds_per_tree * bearers(orchard, stage, id)
+    invariant every clone: CloneId {
+      (estimate.parentages.get(clone) else 0) == parentages_of(orchard, clone, stage, id)
+    }
+
     sources = pollen.sources(orchard, id, stage)
     if sources.is_empty() { continue }
 
     estimate.total += 2 * seeds_per_tree
     estimate.parentages.get_or_insert(tree.clone, 0) += seeds_per_tree
-    all_pollen = pollen.total_weight(sources)
+    total = pollen.total_weight(sources)
     for father, source in sources {
-      fathered = seeds_per_tree.mul_div(source.weight.units, all_pollen.units, :down)
+      invariant every clone: CloneId {
+        (estimate.parentages.get(clone) else 0)
+          == parentages_of(orchard, clone, stage, id)
+            + if _rest.has(clone) {
+              if clone == tree.clone { seeds_per_tree } else { 0 }
+            } else {
+              parentages_in(orchard, id, clone, stage)
+            }
+      }
+
+      fathered = seeds_per_tree.mul_div(source.weight.units, total.units, :down)
         else panic("a source has some of the pollen, and no more than all")
       estimate.parentages.get_or_insert(father, 0) += fathered
     }
@@ -36,5 +87,7 @@ pub fn crop(orchard: Orchard, stage: Stage) -> Crop {
 }
 
 pub fn Crop.share(self, clone: CloneId) -> Share {
+  claim result.ratio() == @ratio(clone)
+
   Share { part: @parentages.get(clone) else 0, whole: @total }
 }
