@@ -2,6 +2,8 @@
 //
 // Every tree that gets pollen bears an equal crop. Half of that crop's genes are the tree's own,
 // and its pollen sources share the other half by weight.
+part proofs/seed
+
 import ./fraction { Ratio }
 import ./orchard { Orchard, Stage }
 import ./pedigree { CloneId }
@@ -40,6 +42,40 @@ pub spec fn estimated_share(orchard: Orchard, clone: Int, stage: Stage) -> Ratio
     top: parentages_of(orchard, clone, stage, orchard.trees.size),
     bottom: 2 * seeds_per_tree * bearers(orchard, stage, orchard.trees.size),
   }
+}
+
+// The same with nothing rounded, counted in whole trees' crops.
+spec fn exact_parentages(orchard: Orchard, clone: Int, stage: Stage, trees: Int) -> Ratio {
+  claim result.bottom > 0
+
+  if trees <= 0 { return Ratio { top: 0, bottom: 1 } }
+  id = trees - 1
+  earlier = exact_parentages(orchard, clone, stage, id)
+  all = all_pollen(orchard, id, stage)
+  if all <= 0 { return earlier }
+  own = pollen_from(orchard, id, clone, stage) + if is_copy(orchard, id, clone) { all } else { 0 }
+  Ratio { top: earlier.top * all + own * earlier.bottom, bottom: earlier.bottom * all }
+}
+
+pub spec fn exact_share(orchard: Orchard, clone: Int, stage: Stage) -> Ratio {
+  crops = exact_parentages(orchard, clone, stage, orchard.trees.size)
+  Ratio { top: crops.top, bottom: 2 * bearers(orchard, stage, orchard.trees.size) * crops.bottom }
+}
+
+// The estimate is never above the exact share, and is less than a billionth below it.
+pub proof fn estimate_is_close(orchard: Orchard, clone: Int, stage: Stage) {
+  spec estimate = estimated_share(orchard, clone, stage)
+  spec exact = exact_share(orchard, clone, stage)
+  spec shortfall = exact.top * estimate.bottom - estimate.top * exact.bottom
+  claim if estimate.bottom == 0 {
+    estimate.top == 0 and exact.top == 0 and exact.bottom == 0
+  } else {
+    estimate.bottom > 0
+      and exact.bottom > 0
+      and 0 <= 1_000_000_000 * shortfall < estimate.bottom * exact.bottom
+  }
+
+  each_tree_loses_at_most_a_seed(orchard, clone, stage, orchard.trees.size)
 }
 
 pub spec fn Share.ratio(self) -> Ratio { Ratio { top: @part, bottom: @whole } }
