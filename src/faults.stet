@@ -1,11 +1,11 @@
 // Finds an orchard's faults, and what the planned removals would do to each.
-import ./fraction { Fraction }
+import ./fraction { Fraction, Ratio }
 import ./kinship { Kinships }
-import ./limits { KinshipLimit, Limits, Percent, comparison_is_exact, exceeds }
+import ./limits { KinshipLimit, Limits, Percent, comparison_is_exact, exceeds, is_over }
 import ./orchard { Orchard, Stage, TreeId }
 import ./pedigree { CloneId, Pedigree }
 import ./pollen
-import ./seed { Crop, Share }
+import ./seed { Share, estimate_is_close, estimated_share, exact_share }
 
 pub type Effect = created | remains | cleared
 
@@ -30,12 +30,7 @@ pub fn find(orchard: Orchard, edit kinships: Kinships, limits: Limits) -> Faults
   Faults {
     relatives: close_relatives(orchard, edit kinships, limits.close),
     isolated: isolated_trees(orchard, limits.min_partners),
-    dominant: dominant_parents(
-      kinships.pedigree.clones.size,
-      seed.crop(orchard, :now),
-      seed.crop(orchard, :after_removals),
-      limits.max_share,
-    ),
+    dominant: dominant_parents(orchard, kinships.pedigree.clones.size, limits.max_share),
   }
 }
 
@@ -212,9 +207,58 @@ fn isolated_trees(orchard: Orchard, min_partners: Int) -> List<Isolated> {
 // A clone that supplies too much of the seed.
 pub data Dominant { clone: CloneId, share_now: Share, share_after: Share, effect: Effect }
 
-fn dominant_parents(clone_count: Size, now: Crop, after: Crop, limit: Percent) -> List<Dominant> {
+spec fn is_dominant(orchard: Orchard, limit: Percent, clone: Int, stage: Stage) -> Bool {
+  is_over(estimated_share(orchard, clone, stage), limit)
+}
+
+// Rounding never gets a clone accused, and excuses none that's a billionth or more over the limit.
+pub proof fn rounding_is_harmless(orchard: Orchard, limit: Percent, clone: Int, stage: Stage) {
+  spec exact = exact_share(orchard, clone, stage)
+  spec is_well_over =
+    exact.bottom > 0 and exact.top * 1_000_000_000 >= (limit.units * 100_000 + 1) * exact.bottom
+  claim if is_dominant(orchard, limit, clone, stage) { is_over(exact, limit) }
+  claim if is_well_over { is_dominant(orchard, limit, clone, stage) }
+
+  estimate_is_close(orchard, clone, stage)
+}
+
+spec fn effect_on_clone(orchard: Orchard, limit: Percent, clone: Int) -> Effect? {
+  effect_of(
+    is_dominant(orchard, limit, clone, :now),
+    is_dominant(orchard, limit, clone, :after_removals),
+  )
+}
+
+// Every clone that's listed is a fault, with the right effect and shares. None is listed twice, and
+// none is missed.
+spec fn are_the_dominant(
+  found: [Dominant],
+  orchard: Orchard,
+  clone_count: Int,
+  limit: Percent,
+) -> Bool {
+  every fault in found {
+    fault.clone < clone_count
+      and effect_on_clone(orchard, limit, fault.clone) == fault.effect
+      and fault.share_now.ratio() == estimated_share(orchard, fault.clone, :now)
+      and fault.share_after.ratio() == estimated_share(orchard, fault.clone, :after_removals)
+  }
+    and found.all_distinct(fault => fault.clone)
+    and every clone in 0..clone_count {
+      if effect_on_clone(orchard, limit, clone) is not none {
+        any fault in found { fault.clone == clone }
+      }
+    }
+}
+
+fn dominant_parents(orchard: Orchard, clone_count: Size, limit: Percent) -> List<Dominant> {
+  claim are_the_dominant(result, orchard, clone_count, limit)
+
+  (now, after) = (seed.crop(orchard, :now), seed.crop(orchard, :after_removals))
   var found = List<Dominant>()
   for clone in 0..clone_count {
+    invariant are_the_dominant(found, orchard, clone, limit)
+
     (share_now, share_after) = (now.share(clone), after.share(clone))
     effect = effect_of(exceeds(share_now, limit), exceeds(share_after, limit)) else continue
     found.push(Dominant { clone, share_now, share_after, effect })

@@ -63,6 +63,13 @@ pub proof fn comparison_is_exact(limit: KinshipLimit, kinship: Fraction, ratio: 
   claim limit.is_reached_by(kinship.ratio()) == limit.is_reached_by(ratio)
 }
 
+// The limit is in hundredths of a percent, so all the seed is 10,000 of its units.
+pub spec fn is_over(share: Ratio, limit: Percent) -> Bool {
+  share.top * 10_000 > limit.units * share.bottom
+}
+
 pub fn exceeds(share: Share, limit: Percent) -> Bool {
+  claim result == is_over(share.ratio(), limit)
+
   i128(share.part) * Percent(100).units > i128(share.whole) * limit.units
 }
