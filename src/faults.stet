@@ -77,6 +77,36 @@ spec fn lists(pairs: [Relatives], a: Int, b: Int) -> Bool {
   any pair in pairs { pair.first == a and pair.second == b }
 }
 
+// The pair is a fault, and has the right effect and kinship.
+spec fn Relatives.is_right(
+  self,
+  orchard: Orchard,
+  pedigree: Pedigree,
+  limit: KinshipLimit,
+) -> Bool {
+  effect_on_pair(orchard, pedigree, limit, @first, @second) == @effect
+    and @kinship.equals(
+      pedigree.true_kinship(orchard.trees[@first].clone, orchard.trees[@second].clone)
+    )
+}
+
+// Every pair that's listed is right, none is listed twice, and none is missed, now or after the
+// removals.
+spec fn are_the_relatives(
+  found: [Relatives],
+  orchard: Orchard,
+  pedigree: Pedigree,
+  limit: KinshipLimit,
+) -> Bool {
+  every pair in found { pair.is_right(orchard, pedigree, limit) }
+    and found.all_distinct(pair => (pair.first, pair.second))
+    and every a in 0..orchard.trees.size {
+      every b in 0..orchard.trees.size {
+        if effect_on_pair(orchard, pedigree, limit, a, b) is not none { lists(found, a, b) }
+      }
+    }
+}
+
 fn close_relatives(
   orchard: Orchard,
   edit kinships: Kinships,
@@ -85,21 +115,21 @@ fn close_relatives(
   require every tree in orchard.trees { tree.clone < kinships.pedigree.clones.size }
   spec pedigree = (old kinships).pedigree
   claim identical(kinships.pedigree, pedigree)
-
-  // Every pair that's listed is a fault, and has the right effect.
-  claim every pair in result {
-    effect_on_pair(orchard, pedigree, limit, pair.first, pair.second) == pair.effect
-  }
-
-  // No pair is missed, now or after the removals.
-  claim every a in 0..orchard.trees.size {
-    every b in 0..orchard.trees.size {
-      if effect_on_pair(orchard, pedigree, limit, a, b) is not none { lists(result, a, b) }
-    }
-  }
+  claim are_the_relatives(result, orchard, pedigree, limit)
 
   var found = List<Relatives>()
   for first in 0..orchard.trees.size {
+    invariant every pair in found {
+      pair.first < first and pair.is_right(orchard, pedigree, limit)
+    }
+
+    invariant found.all_distinct(pair => (pair.first, pair.second))
+    invariant every a in 0..first {
+      every b in 0..orchard.trees.size {
+        if effect_on_pair(orchard, pedigree, limit, a, b) is not none { lists(found, a, b) }
+      }
+    }
+
     found.append(relatives_of(orchard, edit kinships, limit, first))
   }
 
@@ -118,9 +148,10 @@ fn relatives_of(
   spec pedigree = (old kinships).pedigree
   claim identical(kinships.pedigree, pedigree)
   claim every pair in result {
-    effect_on_pair(orchard, pedigree, limit, pair.first, pair.second) == pair.effect
+    pair.first == first and pair.is_right(orchard, pedigree, limit)
   }
 
+  claim result.all_distinct(pair => pair.second)
   claim every b in 0..orchard.trees.size {
     if effect_on_pair(orchard, pedigree, limit, first, b) is not none { lists(result, first, b) }
   }
@@ -129,9 +160,11 @@ fn relatives_of(
   var found = List<Relatives>()
   for at, second in partners {
     invariant every pair in found {
-      effect_on_pair(orchard, pedigree, limit, pair.first, pair.second) == pair.effect
+      pair.first == first and pair.is_right(orchard, pedigree, limit)
     }
 
+    invariant found.all_distinct(pair => pair.second)
+    invariant every pair in found { at > 0 and pair.second <= partners[at - 1] }
     invariant every b in partners[..at] {
       if effect_on_pair(orchard, pedigree, limit, first, b) is not none { lists(found, first, b) }
     }
@@ -173,16 +206,24 @@ spec fn effect_on_tree(orchard: Orchard, min_partners: Int, id: TreeId) -> Effec
   )
 }
 
-fn isolated_trees(orchard: Orchard, min_partners: Int) -> List<Isolated> {
-  claim every fault in result {
+// Every tree that's listed is a fault, with the right effect and counts of partners. None is listed
+// twice, and none is missed.
+spec fn are_the_isolated(found: [Isolated], orchard: Orchard, min_partners: Int) -> Bool {
+  every fault in found {
     effect_on_tree(orchard, min_partners, fault.tree) == fault.effect
+      and fault.partners_now == pollen.partner_clones(orchard, fault.tree, :now).size
+      and fault.partners_after == pollen.partner_clones(orchard, fault.tree, :after_removals).size
   }
-
-  claim every id in 0..orchard.trees.size {
-    if effect_on_tree(orchard, min_partners, id) is not none {
-      any fault in result { fault.tree == id }
+    and found.all_distinct(fault => fault.tree)
+    and every id in 0..orchard.trees.size {
+      if effect_on_tree(orchard, min_partners, id) is not none {
+        any fault in found { fault.tree == id }
+      }
     }
-  }
+}
+
+fn isolated_trees(orchard: Orchard, min_partners: Int) -> List<Isolated> {
+  claim are_the_isolated(result, orchard, min_partners)
 
   // Nobody is warned about a dead tree, or told that a tree they mean to fell will lack pollen.
   claim every fault in result {
@@ -192,6 +233,9 @@ fn isolated_trees(orchard: Orchard, min_partners: Int) -> List<Isolated> {
 
   var found = List<Isolated>()
   for id, tree in orchard.trees {
+    invariant every fault in found { fault.tree < id }
+    invariant found.all_distinct(fault => fault.tree)
+
     partners_now = pollen.partner_clones(orchard, id, :now).size
     partners_after = pollen.partner_clones(orchard, id, :after_removals).size
     effect = effect_of(
