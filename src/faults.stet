@@ -2,7 +2,7 @@
 import ./fraction { Fraction, Ratio }
 import ./kinship { Kinships }
 import ./limits { KinshipLimit, Limits, Percent, comparison_is_exact, exceeds, is_over }
-import ./orchard { Orchard, Stage, TreeId }
+import ./orchard { Orchard, Stage, TreeId, search_is_exact }
 import ./pedigree { CloneId, Pedigree }
 import ./pollen
 import ./seed { Share, estimate_is_close, estimated_share, exact_share }
@@ -26,7 +26,49 @@ pub proof fn removals_are_blamed_fairly(is_fault_now: Bool, is_fault_after: Bool
 
 pub data Faults { relatives: List<Relatives>, isolated: List<Isolated>, dominant: List<Dominant> }
 
+// These are the orchard's faults under these limits: all of them, each once, and no others.
+pub spec fn Faults.are_those_of(
+  self,
+  orchard: Orchard,
+  pedigree: Pedigree,
+  limits: Limits,
+) -> Bool {
+  are_the_relatives(@relatives, orchard, pedigree, limits.close)
+    and are_the_isolated(@isolated, orchard, limits.min_partners)
+    and are_the_dominant(@dominant, orchard, pedigree.clones.size, limits.max_share)
+}
+
+// How many faults there are, counted by asking about every pair of trees, every tree and every
+// clone.
+pub spec fn true_count(orchard: Orchard, pedigree: Pedigree, limits: Limits, stage: Stage) -> Int {
+  trees = range_list(0, orchard.trees.size)
+  trees.sum(a => close_count(orchard, pedigree, limits.close, a, stage))
+    + trees.count(id => is_isolated(orchard, limits.min_partners, id, stage))
+    + range_list(0, pedigree.clones.size)
+      .count(clone => is_dominant(orchard, limits.max_share, clone, stage))
+}
+
+spec fn Effect.is_there(self, stage: Stage) -> Bool {
+  match stage {
+    :now => self is not :created
+    :after_removals => self is not :cleared
+  }
+}
+
+pub spec fn Faults.listed_at(self, stage: Stage) -> Int {
+  @relatives.count(pair => pair.effect.is_there(stage))
+    + @isolated.count(fault => fault.effect.is_there(stage))
+    + @dominant.count(fault => fault.effect.is_there(stage))
+}
+
 pub fn find(orchard: Orchard, edit kinships: Kinships, limits: Limits) -> Faults {
+  spec pedigree = (old kinships).pedigree
+  claim identical(kinships.pedigree, pedigree)
+  claim result.are_those_of(orchard, pedigree, limits)
+  claim every stage: Stage {
+    result.listed_at(stage) == true_count(orchard, pedigree, limits, stage)
+  }
+
   Faults {
     relatives: close_relatives(orchard, edit kinships, limits.close),
     isolated: isolated_trees(orchard, limits.min_partners),
@@ -41,6 +83,8 @@ pub fn Faults.count(self, effect: Effect) -> Int {
 }
 
 pub fn Faults.count_at(self, stage: Stage) -> Int {
+  claim result == @listed_at(stage)
+
   @count(:remains) + @count(if stage is :now { :cleared } else { :created })
 }
 
@@ -58,6 +102,19 @@ spec fn are_too_close(
   0 <= a < b < orchard.trees.size
     and orchard.are_partners(a, b, stage)
     and limit.is_reached_by(pedigree.true_kinship(orchard.trees[a].clone, orchard.trees[b].clone))
+}
+
+spec fn close_count(
+  orchard: Orchard,
+  pedigree: Pedigree,
+  limit: KinshipLimit,
+  a: Int,
+  stage: Stage,
+) -> Int {
+  claim result == orchard.true_partners(a, :now)
+    .count(b => are_too_close(orchard, pedigree, limit, a, b, stage))
+
+  range_list(0, orchard.trees.size).count(b => are_too_close(orchard, pedigree, limit, a, b, stage))
 }
 
 spec fn effect_on_pair(
@@ -116,6 +173,10 @@ fn close_relatives(
   spec pedigree = (old kinships).pedigree
   claim identical(kinships.pedigree, pedigree)
   claim are_the_relatives(result, orchard, pedigree, limit)
+  claim every stage: Stage {
+    result.count(pair => pair.effect.is_there(stage))
+      == range_list(0, orchard.trees.size).sum(a => close_count(orchard, pedigree, limit, a, stage))
+  }
 
   var found = List<Relatives>()
   for first in 0..orchard.trees.size {
@@ -124,6 +185,11 @@ fn close_relatives(
     }
 
     invariant found.all_distinct(pair => (pair.first, pair.second))
+    invariant every stage: Stage {
+      found.count(pair => pair.effect.is_there(stage))
+        == range_list(0, first).sum(a => close_count(orchard, pedigree, limit, a, stage))
+    }
+
     invariant every a in 0..first {
       every b in 0..orchard.trees.size {
         if effect_on_pair(orchard, pedigree, limit, a, b) is not none { lists(found, a, b) }
@@ -152,11 +218,17 @@ fn relatives_of(
   }
 
   claim result.all_distinct(pair => pair.second)
+  claim every stage: Stage {
+    result.count(pair => pair.effect.is_there(stage))
+      == close_count(orchard, pedigree, limit, first, stage)
+  }
+
   claim every b in 0..orchard.trees.size {
     if effect_on_pair(orchard, pedigree, limit, first, b) is not none { lists(result, first, b) }
   }
 
   partners = orchard.partners(first, :now)
+  proof search_is_exact(orchard, first, :now, partners)
   var found = List<Relatives>()
   for at, second in partners {
     invariant every pair in found {
@@ -164,6 +236,11 @@ fn relatives_of(
     }
 
     invariant found.all_distinct(pair => pair.second)
+    invariant every stage: Stage {
+      found.count(pair => pair.effect.is_there(stage))
+        == partners[..at].count(b => are_too_close(orchard, pedigree, limit, first, b, stage))
+    }
+
     invariant every pair in found { at > 0 and pair.second <= partners[at - 1] }
     invariant every b in partners[..at] {
       if effect_on_pair(orchard, pedigree, limit, first, b) is not none { lists(found, first, b) }
@@ -192,8 +269,8 @@ fn relatives_of(
 // A tree with too few partners. They're counted as clones, now and after the removals.
 pub data Isolated { tree: TreeId, partners_now: Size, partners_after: Size, effect: Effect }
 
-spec fn is_isolated(orchard: Orchard, min_partners: Int, id: TreeId, stage: Stage) -> Bool {
-  id < orchard.trees.size
+spec fn is_isolated(orchard: Orchard, min_partners: Int, id: Int, stage: Stage) -> Bool {
+  0 <= id < orchard.trees.size
     and orchard.trees[id].life is not :dead
     and (stage is :now or not orchard.trees[id].is_marked)
     and pollen.partner_clones(orchard, id, stage).size < min_partners
@@ -224,6 +301,10 @@ spec fn are_the_isolated(found: [Isolated], orchard: Orchard, min_partners: Int)
 
 fn isolated_trees(orchard: Orchard, min_partners: Int) -> List<Isolated> {
   claim are_the_isolated(result, orchard, min_partners)
+  claim every stage: Stage {
+    result.count(fault => fault.effect.is_there(stage)) == range_list(0, orchard.trees.size)
+      .count(id => is_isolated(orchard, min_partners, id, stage))
+  }
 
   // Nobody is warned about a dead tree, or told that a tree they mean to fell will lack pollen.
   claim every fault in result {
@@ -235,6 +316,10 @@ fn isolated_trees(orchard: Orchard, min_partners: Int) -> List<Isolated> {
   for id, tree in orchard.trees {
     invariant every fault in found { fault.tree < id }
     invariant found.all_distinct(fault => fault.tree)
+    invariant every stage: Stage {
+      found.count(fault => fault.effect.is_there(stage))
+        == range_list(0, id).count(each => is_isolated(orchard, min_partners, each, stage))
+    }
 
     partners_now = pollen.partner_clones(orchard, id, :now).size
     partners_after = pollen.partner_clones(orchard, id, :after_removals).size
@@ -297,11 +382,19 @@ spec fn are_the_dominant(
 
 fn dominant_parents(orchard: Orchard, clone_count: Size, limit: Percent) -> List<Dominant> {
   claim are_the_dominant(result, orchard, clone_count, limit)
+  claim every stage: Stage {
+    result.count(fault => fault.effect.is_there(stage))
+      == range_list(0, clone_count).count(clone => is_dominant(orchard, limit, clone, stage))
+  }
 
   (now, after) = (seed.crop(orchard, :now), seed.crop(orchard, :after_removals))
   var found = List<Dominant>()
   for clone in 0..clone_count {
     invariant are_the_dominant(found, orchard, clone, limit)
+    invariant every stage: Stage {
+      found.count(fault => fault.effect.is_there(stage))
+        == range_list(0, clone).count(each => is_dominant(orchard, limit, each, stage))
+    }
 
     (share_now, share_after) = (now.share(clone), after.share(clone))
     effect = effect_of(exceeds(share_now, limit), exceeds(share_after, limit)) else continue
