@@ -1,4 +1,6 @@
 // Finds an orchard's faults, and what the planned removals would do to each.
+part proofs/faults
+
 import ./fraction { Fraction, Ratio }
 import ./kinship { Kinships }
 import ./limits { KinshipLimit, Limits, Percent, comparison_is_exact, exceeds, is_over }
@@ -48,6 +50,19 @@ pub spec fn true_count(orchard: Orchard, pedigree: Pedigree, limits: Limits, sta
       .count(clone => is_dominant(orchard, limits.max_share, clone, stage))
 }
 
+// Nothing would be wrong once the marked trees are gone.
+pub spec fn is_sound_after_removals(orchard: Orchard, pedigree: Pedigree, limits: Limits) -> Bool {
+  every a in 0..orchard.trees.size {
+    not is_isolated(orchard, limits.min_partners, a, :after_removals)
+      and every b in 0..orchard.trees.size {
+        not are_too_close(orchard, pedigree, limits.close, a, b, :after_removals)
+      }
+  }
+    and every clone in 0..pedigree.clones.size {
+      not is_dominant(orchard, limits.max_share, clone, :after_removals)
+    }
+}
+
 spec fn Effect.is_there(self, stage: Stage) -> Bool {
   match stage {
     :now => self is not :created
@@ -69,6 +84,10 @@ pub fn find(orchard: Orchard, edit kinships: Kinships, limits: Limits) -> Faults
     result.listed_at(stage) == true_count(orchard, pedigree, limits, stage)
   }
 
+  claim (result.listed_at(:after_removals) == 0)
+    == is_sound_after_removals(orchard, pedigree, limits)
+
+  proof none_counted_is_sound(orchard, pedigree, limits)
   Faults {
     relatives: close_relatives(orchard, edit kinships, limits.close),
     isolated: isolated_trees(orchard, limits.min_partners),
@@ -273,7 +292,7 @@ spec fn is_isolated(orchard: Orchard, min_partners: Int, id: Int, stage: Stage) 
   0 <= id < orchard.trees.size
     and orchard.trees[id].life is not :dead
     and (stage is :now or not orchard.trees[id].is_marked)
-    and pollen.partner_clones(orchard, id, stage).size < min_partners
+    and pollen.partner_count(orchard, id, stage) < min_partners
 }
 
 spec fn effect_on_tree(orchard: Orchard, min_partners: Int, id: TreeId) -> Effect? {
@@ -288,8 +307,8 @@ spec fn effect_on_tree(orchard: Orchard, min_partners: Int, id: TreeId) -> Effec
 spec fn are_the_isolated(found: [Isolated], orchard: Orchard, min_partners: Int) -> Bool {
   every fault in found {
     effect_on_tree(orchard, min_partners, fault.tree) == fault.effect
-      and fault.partners_now == pollen.partner_clones(orchard, fault.tree, :now).size
-      and fault.partners_after == pollen.partner_clones(orchard, fault.tree, :after_removals).size
+      and fault.partners_now == pollen.partner_count(orchard, fault.tree, :now)
+      and fault.partners_after == pollen.partner_count(orchard, fault.tree, :after_removals)
   }
     and found.all_distinct(fault => fault.tree)
     and every id in 0..orchard.trees.size {

@@ -44,6 +44,22 @@ fn read_orchard(folder: Path, pedigree: Pedigree) -> Orchard {
 }
 
 fn check(folder: Path, limits: Limits) -> u8 {
+  // The exit code is 0 if the orchard that was read would have no fault after the removals, or
+  // else 1.
+  claim if succeeds {
+    last read_pedigree returned pedigree
+      and last read_orchard returned orchard
+      and result == if faults.is_sound_after_removals(orchard, pedigree, limits) { 0 } else { 1 }
+  }
+
+  // The report is on that orchard too, and is printed once.
+  claim before report.check(reported, _, used, _) {
+    last read_orchard returned orchard and identical(reported, orchard) and used == limits
+  }
+
+  claim before print(text) { last report.check returned wording and text == wording }
+  claim if succeeds { print.calls.size == 1 and print never failed }
+
   var kinships = Kinships(read_pedigree(folder))
   orchard = read_orchard(folder, kinships.pedigree)
   found = faults.find(orchard, edit kinships, limits)

@@ -88,9 +88,22 @@ pub fn total_weight(by_clone: Map<CloneId, Source>) -> Amount {
   by_clone.values().sum(source => source.weight)
 }
 
+pub spec fn partner_count(orchard: Orchard, id: Int, stage: Stage) -> Int {
+  other_clones(orchard, id, orchard.true_partners(id, stage)).size()
+}
+
+// The clones of these trees, apart from the clone of `id`.
+spec fn other_clones(orchard: Orchard, id: Int, trees: [Int]) -> SpecSet<CloneId> {
+  other = trees.last() else return SpecSet<CloneId>()
+  earlier = other_clones(orchard, id, trees[..trees.size - 1])
+  tree = orchard.trees.get(other) else return earlier
+  if is_copy(orchard, id, tree.clone) { earlier } else { earlier.with_key(tree.clone) }
+}
+
 // The individuals that a tree can cross with. Its own copies aren't among them.
 pub fn partner_clones(orchard: Orchard, id: TreeId, stage: Stage) -> Set<CloneId> {
   require id < orchard.trees.size
+  claim result.size == partner_count(orchard, id, stage)
   claim not result.has(orchard.trees[id].clone)
   claim every clone: CloneId {
     if clone != orchard.trees[id].clone {
@@ -101,8 +114,14 @@ pub fn partner_clones(orchard: Orchard, id: TreeId, stage: Stage) -> Set<CloneId
   }
 
   partners = orchard.partners(id, stage)
+  proof search_is_exact(orchard, id, stage, partners)
   var clones = Set<CloneId>()
   for at, other in partners {
+    invariant clones.size == other_clones(orchard, id, partners[..at]).size()
+    invariant every c: CloneId {
+      clones.has(c) == other_clones(orchard, id, partners[..at]).has(c)
+    }
+
     invariant every c: CloneId {
       clones.has(c)
         == (c != orchard.trees[id].clone

@@ -62,6 +62,8 @@ table heading(effect: Effect) -> Str {
 }
 
 pub fn check(orchard: Orchard, pedigree: Pedigree, limits: Limits, faults: Faults) -> Text {
+  proved require faults.are_those_of(orchard, pedigree, limits)
+
   dead = orchard.trees.count(tree => tree.life is :dead)
   marked = orchard.trees.count(tree => tree.is_marked)
   trees = orchard.trees.size.with_noun("tree", "trees")
