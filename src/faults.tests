@@ -21,7 +21,9 @@ test "the faults, and what the removals do to them, match the model" (world: Wor
   })
 
   relatives = found.relatives.map(pair => {
-    names = [orchard.trees[pair.first].name, orchard.trees[pair.second].name].sorted()
+    names = [pair.first, pair.second]
+      .sorted_by(id => orchard.trees[id].line)
+      .map(id => orchard.trees[id].name)
     "relatives {names.join(" ")} {pair.effect.name}"
   })
 

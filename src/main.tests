@@ -1,5 +1,6 @@
 // These tests run the real main on a simulated machine.
 import server/scenarios { CommandResult, run_command, write_file }
+import ./model { World }
 
 const example_map: [u8] = embed "../example/map.csv"
 const example_pedigree: [u8] = embed "../example/pedigree.csv"
@@ -146,5 +147,42 @@ test "a mistake in a file stops the check before it prints anything" with scenar
     write_file("example/map.csv", "tree,clone,x,y,status\nT1,Dal,0,0,alive\nT2,dal,1,0,alive")
     expect run_command("check example")
       == refusal(`map.csv, line 3: clone "dal" isn't in pedigree.csv`)
+  })
+}
+
+// A2 and A3 are copies of Eide, so both have to go for A1 to lose it. A5 isn't named, since another
+// Gran stays, and nor is A7, which is a copy of A1 itself.
+test "check names every removal that costs a tree a partner, in the map's order" with scenarios {
+  map = """
+    tree,clone,x,y,status
+    A1,Dal,0,0,alive
+    A4,Foss,3,0,remove
+    A3,Eide,-1,0,remove
+    A2,Eide,1,0,remove
+    A5,Gran,0,1,remove
+    A6,Gran,0,2,alive
+    A7,Dal,0,3,remove
+    """
+  with_example(() => {
+    write_file("example/map.csv", map)
+    expect run_command("check example").stdout
+      .contains("  isolated  A1 (Dal)   3 partners now, 1 without A4, A3, A2\n")
+  })
+}
+
+test "all that check and sources print, and the exit code, match the model" (world: World)
+    with scenarios {
+  files = world.files()
+  close = "--close {world.close_sixteenths + 1}/16"
+  others = "--min-partners {world.min_partners} --max-share {10 * (world.max_share_tens + 1)}"
+  exit_code: u8 = if world.faults(true).is_empty() { 0 } else { 1 }
+  scenarios.run(main, autostart: false, () => {
+    write_file("world/pedigree.csv", files.pedigree)
+    write_file("world/flowering.csv", files.flowering)
+    write_file("world/map.csv", files.map)
+    write_file("world/weights.csv", files.weights)
+    expect run_command("check world {close} {others}")
+      == CommandResult { exit_code, stdout: world.report() }
+    expect run_command("sources world") == CommandResult { stdout: world.sources() }
   })
 }

@@ -15,7 +15,7 @@ pub data World {
   plants: [Plant; 7],
   outer_weights: [Level; 2],
   close_sixteenths: Pick,
-  min_partners: Level,
+  min_partners: Pick,
   max_share_tens: Pick,
 }
 
@@ -53,16 +53,28 @@ fn World.pollen(self, a: Int, b: Int, is_after: Bool) -> Int {
 }
 
 const places: List<Int> = [0, 1, 2, 3, 4, 5, 6]
+const clones: List<Int> = [0, 1, 2, 3, 4]
+
+// The names run against the map's order, so that a report that's sorted by name is noticed.
+fn tree_name(at: Int) -> Text { "T{7 - at}" }
+
+fn World.all_pollen(self, at: Int, is_after: Bool) -> Int {
+  places.sum(other => @pollen(at, other, is_after))
+}
 
 fn World.pollen_from(self, at: Int, clone: Int, is_after: Bool) -> Int {
   places.sum(other => if @plants[other].clone == clone { @pollen(at, other, is_after) } else { 0 })
+}
+
+fn World.partners(self, at: Int, is_after: Bool) -> List<Int> {
+  clones.filter(clone => clone != @plants[at].clone and @pollen_from(at, clone, is_after) > 0)
 }
 
 // The exact share, as a part and a whole. Every tree's total of pollen divides 27,720.
 pub fn World.share(self, clone: Int, is_after: Bool) -> (Int, Int) {
   var part = 0, whole = 0
   for at in places {
-    total = places.sum(other => @pollen(at, other, is_after))
+    total = @all_pollen(at, is_after)
     if total == 0 { continue }
     whole += 2 * 27_720
     part += 27_720 / total * @pollen_from(at, clone, is_after)
@@ -77,11 +89,13 @@ pub fn World.faults(self, is_after: Bool) -> List<Text> {
   for a, plant in @plants {
     for b in a + 1..7 {
       is_close = @kinship(plant.clone, @plants[b].clone) >= 64 * (@close_sixteenths + 1)
-      if is_close and @pollen(a, b, is_after) > 0 { found.push("relatives T{a} T{b}") }
+      if is_close and @pollen(a, b, is_after) > 0 {
+        found.push("relatives {tree_name(a)} {tree_name(b)}")
+      }
     }
 
-    partners = [0, 1, 2, 3, 4].count(c => c != plant.clone and @pollen_from(a, c, is_after) > 0)
-    if @stands(a, is_after) and partners < @min_partners { found.push("isolated T{a}") }
+    partners = @partners(a, is_after).size
+    if @stands(a, is_after) and partners < @min_partners { found.push("isolated {tree_name(a)}") }
   }
 
   for clone in 0..5 {
@@ -110,9 +124,162 @@ pub fn World.files(self) -> Files {
   }
 
   for at, plant in @plants {
-    map.add("\nT{at},C{plant.clone},{plant.x},{plant.y},{plant.fate.name}")
+    map.add("\n{tree_name(at)},C{plant.clone},{plant.x},{plant.y},{plant.fate.name}")
   }
 
   weights = "up_to,weight\n1,2\n2,{@outer_weights[0]}\n3,{@outer_weights[1]}"
   Files { pedigree: parents, flowering: periods, map, weights }
+}
+
+// What `check` prints.
+pub fn World.report(self) -> Text {
+  dead = @plants.count(plant => plant.fate is :dead)
+  marked = @plants.count(plant => plant.fate is :remove)
+  close = lowest_terms(@close_sixteenths + 1, 16)
+  var text = "7 trees: {dead} dead, {marked} marked for removal.\n"
+  text.add("Limits: kinship under {close}, at least {plural(@min_partners, "partner")}, ")
+  text.add("at most {10 * (@max_share_tens + 1)}% of the seed.\n")
+  for (verb, is_now, is_after) in [
+    ("create", false, true),
+    ("leave", true, true),
+    ("clear", true, false),
+  ] {
+    rows = @fault_rows(is_now, is_after)
+    if rows.is_empty() { continue }
+    title = if marked == 0 { "Faults" } else { "Faults that the removals would {verb}" }
+    text.add("\n{title} ({rows.size}):\n{table_of(rows, left_columns: 3)}")
+  }
+
+  text.add("\n{plural(@faults(false).size, "fault")}")
+  if marked > 0 {
+    text.add(" now, and {@faults(true).size} after the removals")
+  }
+
+  text + ".\n"
+}
+
+// The rows for the faults that are there now if `is_now`, and after the removals if `is_after`.
+fn World.fault_rows(self, is_now: Bool, is_after: Bool) -> List<List<Text>> {
+  (now, after) = (@faults(false), @faults(true))
+  listed = (now + after).filter(fault => now.has(fault) == is_now and after.has(fault) == is_after)
+  var rows = List<List<Text>>()
+  for a in places {
+    for b in places {
+      if listed.has("relatives {tree_name(a)} {tree_name(b)}") { rows.push(@relatives_row(a, b)) }
+    }
+  }
+
+  for at in places {
+    if listed.has("isolated {tree_name(at)}") {
+      rows.push(["isolated", @label(at), @isolation(at)])
+    }
+  }
+
+  for clone in clones {
+    if not listed.has("dominant C{clone}") { continue }
+    (was, will_be) = (@printed_share(clone, false), @printed_share(clone, true))
+    is_unchanged = is_now and is_after and was == will_be
+    figures = if is_unchanged {
+      "{was} of the seed"
+    } else {
+      "{was} of the seed now, {will_be} after"
+    }
+
+    rows.push(["dominant", "C{clone}", figures])
+  }
+
+  rows
+}
+
+fn World.label(self, at: Int) -> Text { "{tree_name(at)} (C{@plants[at].clone})" }
+
+fn World.relatives_row(self, a: Int, b: Int) -> List<Text> {
+  (first, second) = (@plants[a], @plants[b])
+  (east, north) = (first.x - second.x, first.y - second.y)
+  tenths = ((400 * (east * east + north * north)).isqrt() + 1) / 2
+  kinship = lowest_terms(@kinship(first.clone, second.clone), 1024)
+  [
+    if first.clone == second.clone { "same clone" } else { "relatives" },
+    "{@label(a)} and {@label(b)}",
+    "kinship {kinship}, {tenths / 10}.{tenths % 10} m apart",
+  ]
+}
+
+fn World.isolation(self, at: Int) -> Text {
+  (now, after) = (@partners(at, false), @partners(at, true))
+  if not @stands(at, true) or now == after { return plural(now.size, "partner") }
+  lost = now.filter(clone => not after.has(clone))
+  names = places
+    .filter(other => @pollen(at, other, false) > 0 and lost.has(@plants[other].clone))
+    .map(other => tree_name(other))
+  "{plural(now.size, "partner")} now, {after.size} without {names.join(", ")}"
+}
+
+// The printed share is the estimate, in which a father gets whole billionths of each tree's seed.
+// Whether it's a fault is decided by the exact `share`.
+fn World.printed_share(self, clone: Int, is_after: Bool) -> Text {
+  var part = 0, whole = 0
+  for at in places {
+    total = @all_pollen(at, is_after)
+    if total == 0 { continue }
+    whole += 2_000_000_000
+    part += 1_000_000_000 * @pollen_from(at, clone, is_after) / total
+    if @plants[at].clone == clone { part += 1_000_000_000 }
+  }
+
+  percent(part, whole)
+}
+
+// What `sources` prints for all the trees.
+pub fn World.sources(self) -> Text { places.map(at => @sources_of(at)).join("\n") }
+
+fn World.sources_of(self, at: Int) -> Text {
+  if @plants[at].fate is :dead { return "{@label(at)} is dead.\n" }
+  if @all_pollen(at, false) == 0 { return "{@label(at)} gets no pollen.\n" }
+  var rows: List<List<Text>> = [["clone", "trees", "kinship", "share", "after removals"]]
+  for clone in clones.sorted_by(clone => -@pollen_from(at, clone, false)) {
+    trees = places.count(other => @plants[other].clone == clone and @pollen(at, other, false) > 0)
+    if trees == 0 { continue }
+    after = percent(@pollen_from(at, clone, true), @all_pollen(at, true))
+    rows.push([
+      "C{clone}",
+      "{trees}",
+      lowest_terms(@kinship(@plants[at].clone, clone), 1024),
+      percent(@pollen_from(at, clone, false), @all_pollen(at, false)),
+      if @stands(at, true) { after } else { "removed" },
+    ])
+  }
+
+  "{@label(at)} gets pollen from:\n{table_of(rows, left_columns: 1)}"
+}
+
+fn plural(count: Int, noun: Str) -> Text { "{count} {noun}{if count == 1 { "" } else { "s" }}" }
+
+fn lowest_terms(top: Int, bottom: Int) -> Text {
+  common = top.gcd(bottom)
+  if common == bottom { "{top / common}" } else { "{top / common}/{bottom / common}" }
+}
+
+// To two places, with a half rounded up.
+fn percent(part: Int, whole: Int) -> Text {
+  hundredths = if whole == 0 { 0 } else { (20_000 * part + whole) / (2 * whole) }
+  "{hundredths / 100}.{(hundredths % 100).zero_pad(2)}%"
+}
+
+// The columns after the first `left_columns` are aligned to the right.
+fn table_of(rows: [List<Text>], left_columns: Int) -> Text {
+  var text = ""
+  for row in rows {
+    var line = ""
+    for column, cell in row {
+      width = rows.map(other => other[column].size).max() else 0
+      line.add(
+        "  {if column < left_columns { cell.pad_end(width) } else { cell.pad_start(width) }}"
+      )
+    }
+
+    text.add("{line.trim_end()}\n")
+  }
+
+  text
 }
