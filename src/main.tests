@@ -186,3 +186,62 @@ test "all that check and sources print, and the exit code, match the model" (wor
     expect run_command("sources world") == CommandResult { stdout: world.sources() }
   })
 }
+
+// A trace of pollen between the two copies of Eide puts it at 50.0025%.
+test "a share that only just crosses the limit shows both figures" with scenarios {
+  with_example(() => {
+    rows = "T1,Dal,0,0,alive\nT2,Eide,1,0,alive\nT3,Eide,4,0,remove\nT4,Dal,5,0,remove"
+    write_file("example/map.csv", "tree,clone,x,y,status\n{rows}")
+    write_file("example/weights.csv", "up_to,weight\n1,1\n3,0.0001")
+    checked = run_command("check example --close 1 --min-partners 1 --max-share 50")
+    expect checked.exit_code == 0
+    expect checked.stdout.contains(
+      "clear (1):\n  dominant  Eide  50.00% of the seed now, 50.00% after\n"
+    )
+  })
+}
+
+test "a limit is shown as it was given, and refused if it's out of range" with scenarios {
+  (option, message) = each(
+    ("--max-share 100.01", "--max-share: must be from 0 to 100"),
+    ("--max-share -1", "--max-share: must be from 0 to 100"),
+    ("--max-share 20.005", "--max-share has to be a number with at most 2 decimal places"),
+    ("--min-partners -1", "--min-partners must be at least 0"),
+  )
+  with_example(() => {
+    expect run_command("check example --max-share 19.90").stdout.contains(" at most 19.9% of ")
+    expect run_command("check example {option}") == refusal("{message} (see --help)")
+  })
+}
+
+test "a file that's damaged is refused, and not read as far as the damage" with scenarios {
+  (file, text, message) = each(
+    (
+      "map.csv",
+      "tree,clone,x,y,status,Status\nT1,Dal,0,0,alive,dead",
+      "line 1: two columns have the same name",
+    ),
+    (
+      "map.csv",
+      "tree,clone,x,y,status\nT1,Dal,0,0,alive\nT2,\"Dal,1,0,alive",
+      "line 3: a quote isn't closed",
+    ),
+    (
+      "weights.csv",
+      "up_to,weight\n6,1\n9,0,5",
+      "line 3: a row has a different number of cells than the header",
+    ),
+  )
+  with_example(() => {
+    write_file("example/{file}", text)
+    expect run_command("{each("check", "sources")} example") == refusal("{file}, {message}")
+  })
+}
+
+test "a name can't add a line to the output, or control the terminal" with scenarios {
+  with_example(() => {
+    write_file("example/map.csv", "tree,clone,x,y,status\n\"T\n\u{1b}[2J\",Dal,0,0,alive")
+    expect run_command("sources example").stdout == "T\u{fffd}\u{fffd}[2J (Dal) gets no pollen.\n"
+    expect run_command("check example").stdout.contains("T\u{fffd}\u{fffd}[2J (Dal)  0 partners\n")
+  })
+}
