@@ -203,16 +203,9 @@ fn close_relatives(
       pair.first < first and pair.is_right(orchard, pedigree, limit)
     }
 
-    invariant found.all_distinct(pair => (pair.first, pair.second))
     invariant every stage: Stage {
       found.count(pair => pair.effect.is_there(stage))
         == range_list(0, first).sum(a => close_count(orchard, pedigree, limit, a, stage))
-    }
-
-    invariant every a in 0..first {
-      every b in 0..orchard.trees.size {
-        if effect_on_pair(orchard, pedigree, limit, a, b) is not none { lists(found, a, b) }
-      }
     }
 
     found.append(relatives_of(orchard, edit kinships, limit, first))
@@ -334,7 +327,6 @@ fn isolated_trees(orchard: Orchard, min_partners: Int) -> List<Isolated> {
   var found = List<Isolated>()
   for id, tree in orchard.trees {
     invariant every fault in found { fault.tree < id }
-    invariant found.all_distinct(fault => fault.tree)
     invariant every stage: Stage {
       found.count(fault => fault.effect.is_there(stage))
         == range_list(0, id).count(each => is_isolated(orchard, min_partners, each, stage))

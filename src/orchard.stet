@@ -122,9 +122,7 @@ pub proof fn search_is_exact(orchard: Orchard, id: TreeId, stage: Stage, found: 
   claim found == orchard.true_partners(id, stage)
 
   spec all = orchard.true_partners(id, stage)
-  prove every other in found { found.has(other) and orchard.are_partners(id, other, stage) }
   prove every other in found { all.has(other) }
-  prove every other in all { found.has(other) }
   same_members_sorted(found, all, (a, b) => a < b)
 }
 

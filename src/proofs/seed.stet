@@ -23,6 +23,8 @@ proof fn each_tree_loses_at_most_a_seed(orchard: Orchard, clone: Int, stage: Sta
   prove slack == bearers(orchard, stage, id) + if all > 0 { 1 } else { 0 }
   if all <= 0 { return }
   own = pollen_from(orchard, id, clone, stage) + if is_copy(orchard, id, clone) { all } else { 0 }
+
+  // The last tree's own rounding costs at most one seed.
   prove is_close(parentages_in(orchard, id, clone, stage), Ratio { top: own, bottom: all }, 1)
   losses_add(
     parentages_of(orchard, clone, stage, id),
