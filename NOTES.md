@@ -11,6 +11,8 @@ The spec leaves these open. Each has the answer that the program gives today.
   itself. The pair is reported as close relatives anyway.
 - **Do trees differ in how much seed and pollen they bear?** The spec supplies no such figures, so
   all count alike. A tree's own pollen, and pollen from outside the orchard, are left out.
+- **Is a billionth close enough for a share of the seed?** It's taken to be. A clone that's over the
+  limit by less than that may not count as dominant, so rule 5 is about the estimated shares.
 
 ## Rules that must always hold
 1. Kinship is exact, and is the same in both directions.

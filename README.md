@@ -69,14 +69,36 @@ An orchard of 10,000 trees takes about a second to check, and one of 100,000 abo
 ## What's proved
 These hold for the orchard as it was read, whenever the calculation finishes:
 - Kinship equals the textbook recurrence exactly, in lowest terms, and is the same in both directions.
+- A name finds the clone of that name and no other, and no two clones share a name.
+- A flowering period has the days from its start to its end, and no others.
 - The search for a tree's partners finds them all, each once. It never includes a dead tree, one
   that's out of range, one with no flowering day in common or, after the removals, a marked one.
 - A tree's partners are counted as distinct clones, without its own.
-- The search for close relatives and the search for isolated trees miss no fault and invent none,
-  and rightly mark each one as created, left or cleared by the removals.
+- A pollen source counts every copy of its clone that's a partner, and adds up their weights.
+- A clone's share of the seed adds up all its copies, as mothers and as fathers. It's never above
+  the exact share, and is less than a billionth below it.
+- `check` finds every pair of close relatives, isolated tree and dominant parent, each once, and
+  invents none. Each is rightly marked as created, left or cleared by the removals, and has the
+  right kinship, counts of partners or shares. The totals, now and after, are right too.
+- Dominance is judged by that estimated share. So a clone is never called dominant unless its exact
+  share is over the limit, and always is if it's over by a billionth or more.
+- Once `check` has printed its report, it returns the exit code 0 if no fault would be there after
+  the removals, and 1 if any would. The report is made from the faults that were found.
+
+Of reading the files, this much is proved, taking the rows and cells as they were split:
+- Each row of the map gives one tree, with that row's name, clone and status. A living tree has its
+  clone's flowering period, which comes from a row with that clone's name.
+- Each clone in the pedigree comes from a row, and has the mother and father that the row names.
 
 ## What's only tested
-Reading the files and options, handing them to those searches, the shares of pollen and seed, the
-dominant parents, and the printed report. The faults and the shares of seed are compared with a
-separate slow model on generated orchards, and kinship with a count of every way that genes can be
-passed down. Overflow and indexes are checked at run time where they aren't proved.
+- Splitting the files into cells, and reading numbers, dates, positions, weights and options.
+- That a good file is accepted with all its pedigree and flowering rows, and that a bad one is refused.
+- Passing the files and options to the calculations, and the exit code out of the program.
+- The printed text: its wording and order, the percentages and distances, the removals that are
+  named after "without", and all that `sources` and `kinship` do with the proved figures.
+- That the calculations finish, and how fast.
+
+On generated orchards, the exit code and all that `check` and `sources` print are compared with a
+separate slow model, in src/model.tests. Kinship is compared with a count of every way that genes
+can be passed down. Overflow and indexes are checked at run time where they aren't proved, as is
+that every tree's clone is in the pedigree.
