@@ -245,3 +245,17 @@ test "a name can't add a line to the output, or control the terminal" with scena
     expect run_command("check example").stdout.contains("T\u{fffd}\u{fffd}[2J (Dal)  0 partners\n")
   })
 }
+
+// The first pair is from a staggered planting at 6 m, and is 5.9999997 m apart as written. The
+// second is on the diagonal of a square one, at 8.48528 m.
+test "relatives just inside the last band are reported, whatever the decimals" with scenarios {
+  (first, second, up_to) = each(("3,15.588457", "0,20.784609", "6"), ("0,0", "6,6", "8.4853"))
+  with_example(() => {
+    rows = "T1,Aspa,{first},alive\nT2,Brekke,{second},alive"
+    write_file("example/map.csv", "tree,clone,x,y,status\n{rows}")
+    write_file("example/weights.csv", "up_to,weight\n{up_to},1")
+    checked = run_command("check example --min-partners 0 --max-share 100")
+    expect checked.exit_code == 1
+    expect checked.stdout.contains("relatives  T1 (Aspa) and T2 (Brekke)  kinship 1/8")
+  })
+}
