@@ -99,3 +99,36 @@ test "mistakes in a map" {
   expect map_mistake("T1,A,0,{each("100000001", "-1e300", "nan", "north")},alive")
     .ends_with("has to be from -100000000 to 100000000 meters")
 }
+
+// A length in ten-millionths of a meter, which is finer than the program keeps.
+type Offset = Int where -300_000_000 <= it <= 300_000_000
+type Stride = Int where 30_000 <= it <= 300_000_000
+type Survey = Decimal(7)
+
+// Two trees anywhere on a map, at least 3 mm apart.
+data Pair {
+  x: Offset,
+  y: Offset,
+  along: Stride,
+  across: Offset,
+  runs_north: Bool,
+  is_far_out: Bool,
+}
+
+fn Pair.are_partners(self, up_to: Int) -> Bool {
+  origin = if @is_far_out { 999_000_000_000_000 } else { 0 }
+  (east, north) = if @runs_north { (@across, @along) } else { (@along, @across) }
+  rows = [("T1", @x, @y), ("T2", @x + east, @y + north)].map(((name, x, y)) => {
+    "{name},A,{Survey.units(origin + x)},{Survey.units(origin + y)},alive"
+  })
+
+  weights = read_weights("up_to,weight\n{Survey.units(up_to)},1")
+  planted = orchard.Orchard(map_of(rows.join("\n")), weights)
+  not planted.partners(0, :now).is_empty()
+}
+
+test "trees within a band as written are in it, and those a millimeter beyond aren't" (pair: Pair) {
+  squared = pair.along * pair.along + pair.across * pair.across
+  expect pair.are_partners(up_to: (squared - 1).isqrt() + 1)
+  expect not pair.are_partners(up_to: squared.isqrt() - 10_000)
+}
