@@ -34,9 +34,10 @@ The spec leaves these open. Each has the answer that the program gives today.
 - Names are compared exactly, apart from the spaces around them. Column names and statuses may be
   in any case.
 - A dead tree needs a position and a clone in the pedigree, but no flowering period.
-- Positions and distances are rounded to the millimeter. Coordinates go up to 100,000 km either
-  way, bands to 1,000 km and weights to 1,000,000, with at most six decimal places.
-- A band includes its outer edge. Two trees may share a position, which is in the first band.
+- Positions and bands are rounded to six decimal places, and a weight may have no more. Coordinates
+  go up to 100,000 km either way, bands to 1,000 km and weights to 1,000,000.
+- A band includes its outer edge and half a millimeter more, so rounding never moves a tree out of
+  it. Two trees may share a position, which is in the first band.
 - A map with no trees is refused, and so is a weighting with no weight above 0.
 - Pollen from another copy of a tree's own clone counts among its sources, and sets seed.
 - A share of the seed is estimated from below, to within a billionth, so one that's exactly on the

@@ -203,7 +203,7 @@ fn read_coordinate(row: Row, column: Str) -> Coordinate {
     else fail row.invalid(column, "from -100000000 to 100000000 meters")
 }
 
-// Surveying software writes many decimal places, so this rounds to the millimeter.
+// Surveying software writes many decimal places, so this rounds to the micrometer.
 fn parse_meters(text: Str) -> Meters? { Meters.from_float(try text.to_float(), :half_even) }
 
 fn parse_coordinate(text: Str) -> Coordinate? { Coordinate.of(try parse_meters(text)) }

@@ -80,9 +80,9 @@ fn map_mistake(rows: Str) -> Text {
   "accepted"
 }
 
-test "a map is read to the millimeter, and a dead tree needs no flowering period" {
-  trees = map_of("T1,A,598123.4567,-0.30000000000000004,Remove\nT2,B,0,0,dead")
-  expect trees[0].position == Position { x: 598123.457, y: -0.3 }
+test "a map is read to the micrometer, and a dead tree needs no flowering period" {
+  trees = map_of("T1,A,598123.4567896,-0.30000000000000004,Remove\nT2,B,0,0,dead")
+  expect trees[0].position == Position { x: 598123.45679, y: -0.3 }
   expect trees[0].is_marked and trees[0].life == :alive(Period { first: 501, last: 509 })
   expect trees[1].life == :dead and not trees[1].is_marked
 }

@@ -1,17 +1,16 @@
-// How much pollen arrives from a tree at a given distance. Distances are compared as exact squares,
-// so a tree on the very edge of a band is always inside it.
+// How much pollen arrives from a tree at a given distance. Distances are compared as exact squares.
 
-pub type Meters = Decimal(3)
+pub type Meters = Decimal(6)
 
 // These limits keep the arithmetic in range. The first fits any map grid on Earth.
 pub type Coordinate = Meters where -100_000_000 <= it <= 100_000_000
-pub type Distance = Meters where 0 < it <= 1_000_000
+pub type Distance = Meters where 0.001 <= it <= 1_000_000
 pub type Amount = Decimal(6)
 pub type Weight = Amount where 0 <= it <= 1_000_000
 
 pub data Position { x: Coordinate, y: Coordinate }
 
-pub spec fn is_within(a: Position, b: Position, distance: Distance) -> Bool {
+pub spec fn is_within(a: Position, b: Position, distance: Meters) -> Bool {
   east = a.x.units - b.x.units
   north = a.y.units - b.y.units
   east * east + north * north <= distance.units * distance.units
@@ -20,26 +19,32 @@ pub spec fn is_within(a: Position, b: Position, distance: Distance) -> Bool {
 // The weight applies beyond the band before this one, up to and including `up_to`.
 pub data Band { up_to: Distance, weight: Weight }
 
+// A band reaches this far past its edge. That's far more than is lost in reading a position, so a
+// tree that's planted on the very edge is inside.
+const margin: Meters = 0.0005
+
+fn Band.reach(self) -> Meters { @up_to + margin }
+
 pub data Weighting { bands: List<Band> }
   where every i in 1..bands.size { bands[i - 1].up_to < bands[i].up_to }, bands.size > 0
 
 // No pollen travels farther than this.
-pub fn Weighting.range(self) -> Distance { @bands[@bands.size - 1].up_to }
+pub fn Weighting.range(self) -> Meters { @bands[@bands.size - 1].reach() }
 
 pub fn Weighting.between(self, a: Position, b: Position) -> Weight {
   // It's the weight of the first band that reaches that far, or 0 if none does.
-  claim result == (@bands.first_where(band => is_within(a, b, band.up_to))?.weight else 0)
+  claim result == (@bands.first_where(band => is_within(a, b, band.up_to + margin))?.weight else 0)
   claim if result > 0 { is_within(a, b, @range()) }
 
-  squared = squared_millimeters(a, b)
+  squared = squared_micrometers(a, b)
   if squared > square(@range().units) { return 0 }  // Most pairs are out of range.
-  @bands.first_where(band => squared <= square(band.up_to.units))?.weight else 0
+  @bands.first_where(band => squared <= square(band.reach().units))?.weight else 0
 }
 
 // For display only, since it's rounded.
 pub fn approximate_meters(a: Position, b: Position) -> F64 { F64(a.x - b.x).hypot(F64(a.y - b.y)) }
 
-fn squared_millimeters(a: Position, b: Position) -> i128 {
+fn squared_micrometers(a: Position, b: Position) -> i128 {
   square(a.x.units - b.x.units) + square(a.y.units - b.y.units)
 }
 
