@@ -1,4 +1,5 @@
 // How much pollen arrives from a tree at a given distance. Distances are compared as exact squares.
+import cost
 
 pub type Meters = Decimal(6)
 
@@ -35,6 +36,9 @@ pub fn Weighting.between(self, a: Position, b: Position) -> Weight {
   // It's the weight of the first band that reaches that far, or 0 if none does.
   claim result == (@bands.first_where(band => is_within(a, b, band.up_to + margin))?.weight else 0)
   claim if result > 0 { is_within(a, b, @range()) }
+
+  // It's called for every pair of partners, so a long table mustn't make it slow.
+  claim cost.steps() <= 1000
 
   squared = squared_micrometers(a, b)
   if squared > square(@range().units) { return 0 }  // Most pairs are out of range.
