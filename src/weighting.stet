@@ -42,7 +42,7 @@ pub fn Weighting.between(self, a: Position, b: Position) -> Weight {
 
   squared = squared_micrometers(a, b)
   if squared > square(@range().units) { return 0 }  // Most pairs are out of range.
-  @bands.first_where(band => squared <= square(band.reach().units))?.weight else 0
+  @bands[@bands.partition_point(band => squared > square(band.reach().units))].weight
 }
 
 // For display only, since it's rounded.

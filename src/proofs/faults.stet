@@ -29,5 +29,19 @@ proof fn none_counted_is_sound(orchard: Orchard, pedigree: Pedigree, limits: Lim
       == every b in 0..orchard.trees.size {
         not are_too_close(orchard, pedigree, limits.close, a, b, :after_removals)
       }
+  } by {
+    none_counted_is_none_close(orchard, pedigree, limits.close, a)
   }
+}
+
+proof fn none_counted_is_none_close(
+  orchard: Orchard,
+  pedigree: Pedigree,
+  limit: KinshipLimit,
+  a: Int,
+) {
+  claim (close_count(orchard, pedigree, limit, a, :after_removals) == 0)
+    == every b in 0..orchard.trees.size {
+      not are_too_close(orchard, pedigree, limit, a, b, :after_removals)
+    }
 }
