@@ -85,3 +85,22 @@ test "kinship is the chance of drawing copies of one gene" (family: Family) {
     }
   }
 }
+
+// That's 244,650 pairs, of which nearly all are asked about just once.
+test "the kinships of seedlings with each other don't pile up in memory" {
+  var parents = List<(CloneId?, CloneId?)>()
+  for id in 0..700 {
+    parents.push(if id < 10 { (none, none) } else { (id % 10, none) })
+  }
+
+  var kinships = Kinships(pedigree_of(parents)), half_siblings = 0, most_kept = 0
+  for a in 0..700 {
+    for b in 0..a {
+      if "{kinships.between(a, b)}" == "1/8" { half_siblings += 1 }
+      most_kept = max(most_kept, kinships.known.size)
+    }
+  }
+
+  expect half_siblings == 10 * (69 * 68 / 2)
+  expect most_kept < 150_000
+}
