@@ -9,11 +9,21 @@ pub type Kinships { pub readonly pedigree: Pedigree, known: Map<(CloneId, CloneI
 
 pub fn Kinships.new(take pedigree: Pedigree) -> Kinships { Kinships { pedigree, known: Map() } }
 
+// Room for every pair in an orchard of some 400 grafted clones.
+const spare_pairs = 100_000
+
+spec fn Kinships.pairs_of_parents(self) -> Int {
+  @known.count((pair, _) => @pedigree.is_parent(pair.0) and @pedigree.is_parent(pair.1))
+}
+
 // The pairs that are waiting are kept in a list, so that no pedigree is too deep for the stack.
 pub fn Kinships.between(edit self, a: CloneId, b: CloneId) -> Fraction {
   require a < @pedigree.clones.size, b < @pedigree.clones.size
   claim result.equals(@pedigree.true_kinship(a, b))
   claim identical(@pedigree, old @pedigree)
+
+  // What's kept grows with the parents, and not with the seedlings or the number of calls.
+  claim @known.size <= spare_pairs + 2 * @pairs_of_parents()
 
   proof kinship_is_symmetric(@pedigree, a, b)
   var waiting = List<(CloneId, CloneId)>()

@@ -36,6 +36,10 @@ pub fn Pedigree.find(self, name: Str) -> CloneId? {
   @ids.get(name)
 }
 
+pub spec fn Pedigree.is_parent(self, id: CloneId) -> Bool {
+  any clone in @clones { clone.mother == id or clone.father == id }
+}
+
 // The textbook definition of kinship: the chance that a gene drawn from `a` and one drawn from `b`
 // are copies of one ancestor's gene. The later of the two is replaced by its parents.
 pub spec fn Pedigree.true_kinship(self, a: CloneId?, b: CloneId?) -> Ratio {
