@@ -3,9 +3,15 @@
 import ./fraction { Fraction, mean }
 import ./pedigree { CloneId, Pedigree, kinship_is_symmetric }
 
-// Each pair in `known` has the later clone first, so both directions share one entry.
-pub type Kinships { pub readonly pedigree: Pedigree, known: Map<(CloneId, CloneId), Fraction> }
+// Each pair in `known` has the later clone first, so both directions share one entry. `kept` is how
+// many pairs were left when it was last thinned.
+pub type Kinships {
+  pub readonly pedigree: Pedigree,
+  known: Map<(CloneId, CloneId), Fraction>,
+  kept: Size = 0,
+}
   claim every pair, kinship in @known { kinship.equals(@pedigree.true_kinship(pair.0, pair.1)) }
+  claim @kept <= @pairs_of_parents()
 
 pub fn Kinships.new(take pedigree: Pedigree) -> Kinships { Kinships { pedigree, known: Map() } }
 
@@ -35,8 +41,20 @@ pub fn Kinships.between(edit self, a: CloneId, b: CloneId) -> Fraction {
     }
 
     @known[pair] = kinship
-    if waiting.pop() is none { return kinship }
+    if waiting.pop() is none {
+      if @known.size > spare_pairs + 2 * @kept { @thin() }
+      return kinship
+    }
   }
+}
+
+// Keeps just the pairs of parents. Any other pair can be worked out again from those.
+fn Kinships.thin(edit self) {
+  claim identical(@pedigree, old @pedigree) and @known.size == @kept
+
+  parents = @pedigree.parents()
+  @known.retain((pair, _) => parents.has(pair.0) and parents.has(pair.1))
+  @kept = @known.size
 }
 
 // This pair's kinship has to be worked out first.

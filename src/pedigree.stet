@@ -40,6 +40,18 @@ pub spec fn Pedigree.is_parent(self, id: CloneId) -> Bool {
   any clone in @clones { clone.mother == id or clone.father == id }
 }
 
+pub fn Pedigree.parents(self) -> Set<CloneId> {
+  claim every id: CloneId { result.has(id) == @is_parent(id) }
+
+  var parents = Set<CloneId>()
+  for clone in @clones {
+    if clone.mother is some(id) { parents.add(id) }
+    if clone.father is some(id) { parents.add(id) }
+  }
+
+  parents
+}
+
 // The textbook definition of kinship: the chance that a gene drawn from `a` and one drawn from `b`
 // are copies of one ancestor's gene. The later of the two is replaced by its parents.
 pub spec fn Pedigree.true_kinship(self, a: CloneId?, b: CloneId?) -> Ratio {
