@@ -132,3 +132,11 @@ test "trees within a band as written are in it, and those a millimeter beyond ar
   expect pair.are_partners(up_to: (squared - 1).isqrt() + 1)
   expect not pair.are_partners(up_to: squared.isqrt() - 10_000)
 }
+
+test "a no-break space around a name doesn't make it another clone" {
+  expect pedigree_mistake("A,,\nA\u{a0},,")
+    == `pedigree.csv, line 3: clone "A" is already on line 2`
+  space = each(" ", "\t", "\u{a0}", "\u{202f}", "\u{3000}")
+  pedigree = read_pedigree("clone{space},mother,father\nA{space},,\nB,{space}A,{space}")
+  expect pedigree.clones == [Clone { name: "A" }, Clone { name: "B", mother: 0 }]
+}

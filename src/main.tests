@@ -259,3 +259,11 @@ test "relatives just inside the last band are reported, whatever the decimals" w
     expect checked.stdout.contains("relatives  T1 (Aspa) and T2 (Brekke)  kinship 1/8")
   })
 }
+
+test "spaces around a name on the command line are ignored too" with scenarios {
+  with_example(() => {
+    expect run_command("kinship example Aspa\u{a0} ' Brekke'") == CommandResult { stdout: "1/8\n" }
+    expect run_command("sources example C3\u{a0}")
+      == CommandResult { stdout: "C3 (Brekke) is dead.\n" }
+  })
+}
