@@ -2,6 +2,7 @@
 import cli
 import io
 import system
+import unicode
 import ./faults
 import ./input
 import ./kinship { Kinships }
@@ -68,7 +69,8 @@ fn check(folder: Path, limits: Limits) -> u8 {
 }
 
 fn find_tree(orchard: Orchard, name: Str) -> TreeId {
-  orchard.trees.find_where(tree => tree.name == name)
+  wanted = unicode.trim(name)
+  orchard.trees.find_where(tree => tree.name == wanted)
     else fail Mistake { file: input.map_file, line: none, message: "there's no tree \"{name}\"" }
 }
 
@@ -89,7 +91,7 @@ fn show_sources(folder: Path, names: [Text]) -> u8 {
 }
 
 fn find_clone(pedigree: Pedigree, name: Str) -> CloneId {
-  pedigree.find(name) else fail Mistake {
+  pedigree.find(unicode.trim(name)) else fail Mistake {
     file: input.pedigree_file,
     line: none,
     message: "there's no clone \"{name}\"",

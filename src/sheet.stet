@@ -1,6 +1,7 @@
 // Reads a CSV file as people keep one: columns in any order and any case, spaces around cells, and
 // further columns and empty rows, which are ignored.
 import csv
+import unicode
 
 // What's wrong with a file. The line is none if no one line is at fault.
 pub data Mistake { file: Text, line: Int?, message: Text }
@@ -21,7 +22,7 @@ pub fn rows(file: Str, text: Str, columns: [Str]) -> List<Row> {
 
 fn read_rows(file: Str, text: Str, columns: [Str]) -> List<Row> {
   var reader = csv.named_reader(text, ',')
-  reader.rename_columns(name => name.trim().lower_ascii())
+  reader.rename_columns(name => unicode.trim(name).lower_ascii())
   for column in columns {
     if not reader.names.any(name => name == column) {
       message = "there's no column \"{column}\". The first row has to name {columns.join(", ")}"
@@ -34,7 +35,7 @@ fn read_rows(file: Str, text: Str, columns: [Str]) -> List<Row> {
     if reader.row.all(cell => cell.is_blank()) { continue }
     var cells = Map<Text, Text>()
     for column in columns {
-      cells[column] = (reader.get(column) else panic("every row has every column")).trim()
+      cells[column] = unicode.trim(reader.get(column) else panic("every row has every column"))
     }
 
     found.push(Row { file, line: reader.line, cells })
