@@ -140,3 +140,8 @@ test "a no-break space around a name doesn't make it another clone" {
   pedigree = read_pedigree("clone{space},mother,father\nA{space},,\nB,{space}A,{space}")
   expect pedigree.clones == [Clone { name: "A" }, Clone { name: "B", mother: 0 }]
 }
+
+test "two columns of notes may have the same heading" {
+  expect read_pedigree("clone,note,mother,note,father\nA,tall,,straight,").clones
+    == [Clone { name: "A" }]
+}
