@@ -20,24 +20,35 @@ pub fn rows(file: Str, text: Str, columns: [Str]) -> List<Row> {
   }
 }
 
+// The library's named reader isn't used, since it refuses a repeated heading that nobody reads.
 fn read_rows(file: Str, text: Str, columns: [Str]) -> List<Row> {
-  var reader = csv.named_reader(text, ',')
-  reader.rename_columns(name => unicode.trim(name).lower_ascii())
+  var reader = csv.reader(text, ',')
+  var headings = List<Text>()
+  if reader.next() {
+    headings = reader.row.map(cell => unicode.trim(cell).lower_ascii())
+  }
+
+  var places = Map<Text, Size>()
   for column in columns {
-    if not reader.names.any(name => name == column) {
+    places[column] = headings.find_where(heading => heading == column) else {
       message = "there's no column \"{column}\". The first row has to name {columns.join(", ")}"
       fail Mistake { file, line: none, message }
+    }
+
+    if headings.count(heading => heading == column) > 1 {
+      fail csv.ParseError { line: reader.line, kind: :duplicate_column }
     }
   }
 
   var found = List<Row>()
   while reader.next() {
-    if reader.row.all(cell => cell.is_blank()) { continue }
-    var cells = Map<Text, Text>()
-    for column in columns {
-      cells[column] = unicode.trim(reader.get(column) else panic("every row has every column"))
+    if reader.row.size != headings.size {
+      fail csv.ParseError { line: reader.line, kind: :wrong_cell_count }
     }
 
+    if reader.row.all(cell => cell.is_blank()) { continue }
+    var cells = Map<Text, Text>()
+    for column, at in places { cells[column] = unicode.trim(reader.row[at]) }
     found.push(Row { file, line: reader.line, cells })
   }
 
