@@ -58,3 +58,9 @@ if [ -w /dev/full ]; then
   "$PROGRAM" check large > /dev/full 2> err || code=$?
   [ "$code" = 3 ]
 fi
+
+if [ -w /dev/full ]; then
+  code=0
+  "$PROGRAM" --help > /dev/full 2> err || code=$?
+  [ "$code" = 3 ] || { echo "--help into a full disk: expected exit code 3, but got $code"; exit 1; }
+fi
