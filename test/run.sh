@@ -53,14 +53,12 @@ grep -q '^1/1998004186.*218752$' out
 expect_exit 2 "$PROGRAM" check deep
 grep -qF 'flowering.csv": no such file or folder' err
 
+# Whatever is being printed, losing it gives exit code 3.
 if [ -w /dev/full ]; then
-  code=0
-  "$PROGRAM" check large > /dev/full 2> err || code=$?
-  [ "$code" = 3 ]
-fi
-
-if [ -w /dev/full ]; then
-  code=0
-  "$PROGRAM" --help > /dev/full 2> err || code=$?
-  [ "$code" = 3 ] || { echo "--help into a full disk: expected exit code 3, but got $code"; exit 1; }
+  for words in 'check large' 'sources large' 'sources large T0-0' 'kinship large C0 C1' \
+    'check --help' 'sources --help' 'kinship -h' --help; do
+    code=0
+    "$PROGRAM" $words > /dev/full 2> err || code=$?
+    [ "$code" = 3 ] || { echo "$words into a full disk: expected exit code 3, but got $code"; exit 1; }
+  done
 fi
