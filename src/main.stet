@@ -106,7 +106,17 @@ fn show_kinship(folder: Path, first: Str, second: Str) -> u8 {
   0
 }
 
-fn run(command: Command) -> u8 {
+// The library could print this too, but wouldn't tell us if it was lost.
+fn show_help(lines: [LogLine]) -> u8 {
+  for line in lines { print("{line}\n") }
+  0
+}
+
+fn run() -> u8 {
+  command = cli.read<Command>("relatives", prints_help: false) catch e {
+    return if e.reason is :help { show_help(e.help) } else { cli.report(e) }
+  }
+
   match command {
     :check(folder, limits) => check(folder.path(), limits)
     :sources(folder, trees) => show_sources(folder.path(), trees)
@@ -119,8 +129,7 @@ fn complain(exit_code: u8, message: Str) -> u8 {
 }
 
 fn main() -> u8 {
-  command = cli.read<Command>("relatives") catch e { return cli.report(e) }
-  run(command) catch e {
+  run() catch e {
     match e {
       Mistake(mistake) => complain(exit_bad_input, "{mistake}")
       io.Error(error) => complain(exit_bad_input, "{error}")

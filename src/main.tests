@@ -267,3 +267,15 @@ test "spaces around a name on the command line are ignored too" with scenarios {
       == CommandResult { stdout: "C3 (Brekke) is dead.\n" }
   })
 }
+
+test "the help goes to standard output" with scenarios {
+  expected = """
+    usage: relatives kinship FOLDER FIRST SECOND
+    print the kinship of two clones
+      -h, --help
+
+    """
+  with_example(() => {
+    expect run_command("kinship --help") == CommandResult { stdout: expected }
+  })
+}
