@@ -13,6 +13,19 @@ The spec leaves these open. Each has the answer that the program gives today.
   all count alike. A tree's own pollen, and pollen from outside the orchard, are left out.
 - **Is a billionth close enough for a share of the seed?** It's taken to be. A clone that's over the
   limit by less than that may not count as dominant, so rule 5 is about the estimated shares.
+  For example, take trees of clones A, B, B and A at 0, 1, 4 and 5 m, with a weight of 1,000,000
+  up to 1 m and 0.000001 up to 3 m. B supplies 50.000000000025% of the seed, and passes
+  `--max-share 50`. Exact sums would settle such a case, but cost time on a large orchard.
+- **How exact is the survey?** It's taken to be good to half a millimeter. If positions were rounded
+  to the centimeter, and a band ends just at the planting distance, some neighbors fall outside it,
+  and relatives among them go unreported. Ending each band a little farther out avoids that. The
+  alternative is an option for the margin.
+- **Should the pedigree be checked for names that look like slips?** It isn't. A row for a parent
+  called "unknown" makes relatives of all its offspring. Rows for both "P1" and "p1", or for "Ås"
+  typed in two ways, make two clones, and hide a relationship. Refusing those would also refuse
+  real names that differ only in case.
+- **May orchards share one pedigree by a link?** No. A link that leaves the orchard's folder is
+  refused as "access is denied". Following it would mean letting the program read other folders.
 
 ## Rules that must always hold
 1. Kinship is exact, and is the same in both directions.
@@ -31,8 +44,8 @@ The spec leaves these open. Each has the answer that the program gives today.
   overlap doesn't add to the weight.
 - An unknown parent is related to nobody, and isn't inbred. One clone may be both parents.
 - A parent with no row in the pedigree is refused, since a misspelling would hide a relationship.
-- Names are compared exactly, apart from the spaces around them. Column names and statuses may be
-  in any case.
+- Names are compared exactly, apart from spaces of any kind around them. Column names and statuses
+  may be in any case. Only a column that's ignored may repeat a heading.
 - A dead tree needs a position and a clone in the pedigree, but no flowering period.
 - Positions and bands are rounded to six decimal places, and a weight may have no more. Coordinates
   go up to 100,000 km either way, bands to 1,000 km and weights to 1,000,000.

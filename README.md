@@ -51,7 +51,8 @@ exits with 2 for a mistake in a file or an option, and with 3 if its output coul
 ## The files
 An orchard is a folder of four CSV files, in UTF-8 with commas. The first row names the columns,
 and other columns are ignored. A *clone* is one genetic individual, with all its grafted copies.
-A seedling is a clone that has one tree.
+A seedling is a clone that has one tree. The program reads nothing outside the folder, so a link to
+a file elsewhere is refused.
 
 | File | Columns | Each row is |
 |-|-|-|
@@ -64,13 +65,17 @@ Two living trees are *partners* if their distance has a weight above 0 and they 
 day. A tree's pollen is shared among its partners by weight. Every tree that gets pollen bears an
 equal crop, with half of the genes its own and half from that pollen.
 
-An orchard of 10,000 trees takes about a second to check, and one of 100,000 about 12 seconds.
+The time depends on how many trees are in range of each other. At a spacing of 5 m, 10,000 trees
+take under a second to check if pollen reaches 30 m, 2 seconds if it reaches 100 m, and some 20 if
+it reaches them all. 100,000 trees take about 5 seconds at 30 m.
 
 ## What's proved
 These hold for the orchard as it was read, whenever the calculation finishes:
 - Kinship equals the textbook recurrence exactly, in lowest terms, and is the same in both directions.
 - A name finds the clone of that name and no other, and no two clones share a name.
 - A flowering period has the days from its start to its end, and no others.
+- Two trees get the weight of the first band that reaches that far, allowing half a millimeter past
+  its edge, or 0 if none does.
 - The search for a tree's partners finds them all, each once. It never includes a dead tree, one
   that's out of range, one with no flowering day in common or, after the removals, a marked one.
 - A tree's partners are counted as distinct clones, without its own.
@@ -96,7 +101,7 @@ Of reading the files, this much is proved, taking the rows and cells as they wer
 - Passing the files and options to the calculations, and the exit code out of the program.
 - The printed text: its wording and order, the percentages and distances, the removals that are
   named after "without", and all that `sources` and `kinship` do with the proved figures.
-- That the calculations finish, and how fast.
+- That the calculations finish, how fast and in how much memory.
 
 On generated orchards, the exit code and all that `check` and `sources` print are compared with a
 separate slow model, in src/model.tests. Kinship is compared with a count of every way that genes
