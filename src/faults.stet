@@ -203,6 +203,7 @@ fn close_relatives(
       pair.first < first and pair.is_right(orchard, pedigree, limit)
     }
 
+    // Each pair is counted once, with its first tree.
     invariant every stage: Stage {
       found.count(pair => pair.effect.is_there(stage))
         == range_list(0, first).sum(a => close_count(orchard, pedigree, limit, a, stage))

@@ -17,6 +17,8 @@ proof fn each_tree_loses_at_most_a_seed(orchard: Orchard, clone: Int, stage: Sta
   if trees == 0 { return }
   id = trees - 1
   each_tree_loses_at_most_a_seed(orchard, clone, stage, id)
+
+  // The count is the earlier trees' plus the last one's.
   prove counted
     == parentages_of(orchard, clone, stage, id) + parentages_in(orchard, id, clone, stage)
   all = all_pollen(orchard, id, stage)
