@@ -33,8 +33,8 @@ pub data Weighting { bands: List<Band> }
 pub fn Weighting.range(self) -> Meters { @bands[@bands.size - 1].reach() }
 
 pub fn Weighting.between(self, a: Position, b: Position) -> Weight {
-  // It's the weight of the first band that reaches that far, or 0 if none does.
-  claim result == (@bands.first_where(band => is_within(a, b, band.up_to + margin))?.weight else 0)
+  // It's the weight of the first band that reaches that far, to half a millimeter, or else 0.
+  claim result == (@bands.first_where(band => is_within(a, b, band.up_to + 0.0005))?.weight else 0)
   claim if result > 0 { is_within(a, b, @range()) }
 
   // It's called for every pair of partners, so a long table mustn't make it slow.
