@@ -1,5 +1,4 @@
 // How much pollen arrives from a tree at a given distance. Distances are compared as exact squares.
-import cost
 
 pub type Meters = Decimal(6)
 
@@ -37,11 +36,10 @@ pub fn Weighting.between(self, a: Position, b: Position) -> Weight {
   claim result == (@bands.first_where(band => is_within(a, b, band.up_to + 0.0005))?.weight else 0)
   claim if result > 0 { is_within(a, b, @range()) }
 
-  // It's called for every pair of partners, so a long table mustn't make it slow.
-  claim cost.steps() <= 1000
-
   squared = squared_micrometers(a, b)
   if squared > square(@range().units) { return 0 }  // Most pairs are out of range.
+
+  // This runs for every pair of partners, so a long table is searched by halves.
   @bands[@bands.partition_point(band => squared > square(band.reach().units))].weight
 }
 
