@@ -1,31 +1,7 @@
 # Notes
 
 ## Open questions
-The spec leaves these open. Each has the answer that the program gives today.
-
-- **How close is too close, how few is too few, and how much dominates?** A kinship of 1/8 or more
-  (half siblings), fewer than 3 partners, and more than 20% of the seed. Each has an option.
-- **Are relatives a fault if they stand within range but never flower together?** No. They can't
-  pollinate each other, so they aren't reported.
-- **Does a close relative count toward a tree's partners?** Yes, unless it's a copy of the tree
-  itself. The pair is reported as close relatives anyway.
-- **Do trees differ in how much seed and pollen they bear?** The spec supplies no such figures, so
-  all count alike. A tree's own pollen, and pollen from outside the orchard, are left out.
-- **Is a billionth close enough for a share of the seed?** It's taken to be. A clone that's over the
-  limit by less than that may not count as dominant, so rule 5 is about the estimated shares.
-  For example, take trees of clones A, B, B and A at 0, 1, 4 and 5 m, with a weight of 1,000,000
-  up to 1 m and 0.000001 up to 3 m. B supplies 50.000000000025% of the seed, and passes
-  `--max-share 50`. Exact sums would settle such a case, but cost time on a large orchard.
-- **How exact is the survey?** It's taken to be good to half a millimeter. If positions were rounded
-  to the centimeter, and a band ends just at the planting distance, some neighbors fall outside it,
-  and relatives among them go unreported. Ending each band a little farther out avoids that. The
-  alternative is an option for the margin.
-- **Should the pedigree be checked for names that look like slips?** It isn't. A row for a parent
-  called "unknown" makes relatives of all its offspring. Rows for both "P1" and "p1", or for "Ås"
-  typed in two ways, make two clones, and hide a relationship. Refusing those would also refuse
-  real names that differ only in case.
-- **May orchards share one pedigree by a link?** No. A link that leaves the orchard's folder is
-  refused as "access is denied". Following it would mean letting the program read other folders.
+None.
 
 ## Rules that must always hold
 1. Kinship is exact, and is the same in both directions.
@@ -34,28 +10,61 @@ The spec leaves these open. Each has the answer that the program gives today.
 3. A dead tree is never a pollen partner, and nor are two trees that don't flower on a common day.
 4. No close relatives that can pollinate each other go unreported.
 5. A fault is blamed on the removals only if it isn't there now and would be there after them, and
-   every such fault is shown.
+   every such fault is shown. Dominance is judged by the estimated shares.
 6. A mistake in a file is refused, and never guessed at.
+7. The removals that `plan` proposes add no fault to those present after the marked removals, even
+   if only the first few are felled.
+8. `check` on a saved map finds as many faults after the removals as `plan` said.
+9. No existing file is ever changed.
 
 ## Other rules
 - Flowering comes round every year, so only the months and days of two periods are compared. A
   period may run over New Year, and one that ends a year or more after its start is refused.
 - All copies of a clone flower together. One common day makes two trees partners, and a longer
   overlap doesn't add to the weight.
+- Relatives that never flower together aren't a fault, however near they stand.
+- A close relative counts toward a tree's partners, unless it's a copy of the tree itself.
+- All trees bear alike. A tree's own pollen, and pollen from outside the orchard, are left out.
 - An unknown parent is related to nobody, and isn't inbred. One clone may be both parents.
 - A parent with no row in the pedigree is refused, since a misspelling would hide a relationship.
 - Names are compared exactly, apart from spaces of any kind around them. Column names and statuses
   may be in any case. Only a column that's ignored may repeat a heading.
+- The pedigree isn't checked for names that look like slips. A row for a parent called "unknown"
+  makes relatives of all its offspring, and rows for both "P1" and "p1" make two clones.
 - A dead tree needs a position and a clone in the pedigree, but no flowering period.
 - Positions and bands are rounded to six decimal places, and a weight may have no more. Coordinates
   go up to 100,000 km either way, bands to 1,000 km and weights to 1,000,000.
 - A band includes its outer edge and half a millimeter more, so rounding never moves a tree out of
   it. Two trees may share a position, which is in the first band.
+- The survey is taken to be good to that half millimeter. If positions were rounded to the
+  centimeter, each band should end a little past the planting distance, or relatives can be missed.
 - A map with no trees is refused, and so is a weighting with no weight above 0.
 - Pollen from another copy of a tree's own clone counts among its sources, and sets seed.
 - A share of the seed is estimated from below, to within a billionth, so one that's exactly on the
-  limit is never a fault. Printed percentages are rounded, after the comparison.
+  limit is never a fault, and one that's over it by less than a billionth may pass. Printed
+  percentages are rounded, after the comparison.
 - A fault that the removals would only make worse is listed as one that they leave, with both
   figures. Removing an isolated tree clears its fault.
 - Within each list, relatives come first and then isolated trees, in the map's order, and then
   dominant parents by name.
+
+## Rules of `plan`
+- It starts with the marked trees gone, and proposes one tree at a time. A candidate is a standing
+  tree with a standing partner that's too close, which may be its own copy. Its burden is the exact
+  sum of weight times kinship over those partners.
+- Of the candidates that aren't barred, the one with the greatest burden goes. Ties go to the clone
+  with more standing trees, and then to the tree that's first in the map. Then all are judged afresh.
+- A candidate is barred, for the first reason that applies, if felling it would leave its clone with
+  fewer than `--min-copies` standing trees, leave another standing tree with fewer partners than it
+  had and fewer than `--min-partners`, or make a clone dominant that wasn't just before. The reason
+  names the first such tree in the map, or the first such clone by name.
+- A candidate that could go, but is left by `--most`, isn't listed as one that must stay. Its pairs
+  are counted among the faults that remain, and `check` lists them.
+- The inbreeding of the seed is the mean, over the trees that get pollen, of each one's kinship with
+  all its partners, averaged by weight. It's 0 if none gets pollen, and is estimated from below to
+  within a billionth.
+- `--save` changes only the status of the proposed trees, and writes a map even if there are none.
+- Anything that has the name given to `--save` is refused with exit code 2, even a folder or a
+  broken link. A missing folder isn't made, so that exits with 3.
+- The map is saved before the report is printed. So there's no report if it can't be saved, and if
+  the report is lost, the whole map stays.
