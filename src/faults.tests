@@ -1,25 +1,12 @@
 // Compares the faults in small generated orchards with the model's. The program reads each orchard
 // from its files' text.
-import ./input
-import ./limits { Hundredths }
 import ./model { World }
-
-fn read_world(world: World) -> (Pedigree, Orchard) {
-  files = world.files()
-  pedigree = input.read_pedigree(files.pedigree)
-  trees = input.read_map(files.map, pedigree, input.read_flowering(files.flowering, pedigree))
-  (pedigree, Orchard(trees, input.read_weights(files.weights)))
-}
+import ./worlds { limits_of, read_world }
 
 test "the faults, and what the removals do to them, match the model" (world: World) {
   (pedigree, orchard) = read_world(world)
   var kinships = Kinships(pedigree)
-  found = find(orchard, edit kinships, Limits {
-    close: KinshipLimit { top: world.close_sixteenths + 1, bottom: 16 },
-    min_partners: world.min_partners,
-    max_share: Hundredths(10 * (world.max_share_tens + 1)),
-  })
-
+  found = find(orchard, edit kinships, limits_of(world))
   relatives = found.relatives.map(pair => {
     names = [pair.first, pair.second]
       .sorted_by(id => orchard.trees[id].line)

@@ -24,6 +24,24 @@ pub fn Fraction.whole(n: u64) -> Fraction {
   Fraction { numerator: Nat.from_u64(n), exponent: 0 }
 }
 
+pub fn Fraction.times(self, factor: u64) -> Fraction {
+  in_lowest_terms(@numerator.mul(Nat.from_u64(factor)), @exponent)
+}
+
+pub fn Fraction.plus(self, other: Fraction) -> Fraction {
+  common = max(@exponent, other.exponent)
+  in_lowest_terms(@numerator_over(common).add(other.numerator_over(common)), common)
+}
+
+// The numerator that this number has if its denominator is `2^exponent`.
+fn Fraction.numerator_over(self, exponent: Size) -> Nat {
+  require exponent >= @exponent
+
+  @numerator.shl(exponent - @exponent)
+}
+
+pub fn Fraction.rounded_down(self) -> Nat { @numerator.shr(@exponent) }
+
 // Returns the number that's halfway between the two.
 pub fn mean(a: Fraction, b: Fraction) -> Fraction {
   claim result.equals(mean_of(a.ratio(), b.ratio()))

@@ -14,3 +14,11 @@ test "nothing is lost beyond 64 bits" {
   expect "{tiny}" == "1/1180591620717411303424"
   expect "{mean(tiny, one)}" == "1180591620717411303425/2361183241434822606848"
 }
+
+test "sums and multiples are exact, and in lowest terms" {
+  half = mean(zero, one)
+  eighth = mean(zero, mean(zero, half))
+  expect "{half.plus(eighth)} {eighth.plus(half)} {half.plus(half)}" == "5/8 5/8 1"
+  expect "{eighth.times(0)} {eighth.times(6)} {eighth.times(24)}" == "0 3/4 3"
+  expect "{eighth.times(23).rounded_down()}" == "2"
+}

@@ -230,6 +230,17 @@ fn World.printed_share(self, clone: Int, is_after: Bool) -> Text {
   percent(part, whole)
 }
 
+// The exact inbreeding of the seed once the marked trees are gone, as a part and a whole.
+pub fn World.inbreeding(self) -> (Int, Int) {
+  bearers = places.filter(at => @all_pollen(at, true) > 0)
+  part = bearers.sum(at => 27_720 / @all_pollen(at, true) * @weighted_kinship(at, places))
+  (part, 27_720 * 1024 * bearers.size)
+}
+
+fn World.weighted_kinship(self, at: Int, others: [Int]) -> Int {
+  others.sum(other => @pollen(at, other, true) * @kinship(@plants[at].clone, @plants[other].clone))
+}
+
 // What `sources` prints for all the trees.
 pub fn World.sources(self) -> Text { places.map(at => @sources_of(at)).join("\n") }
 

@@ -11,7 +11,7 @@ import ./pollen { all_pollen, is_copy, pollen_from }
 
 // Each father gets a whole number of seeds, rounded down. So a clone's share is never overstated,
 // and is short by less than a billionth.
-const seeds_per_tree = 1_000_000_000
+pub const seeds_per_tree = 1_000_000_000
 
 // The number `part / whole`, or 0 if both are 0.
 pub data Share { part: Int, whole: Int } where 0 <= part <= whole
