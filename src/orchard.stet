@@ -41,6 +41,14 @@ pub fn Orchard.in_map_order(self) -> List<TreeId> {
   List.filled_by(@trees.size, id => TreeId(id)).sorted_by(id => @trees[id].line)
 }
 
+// The same orchard, with one more tree marked for removal.
+pub fn Orchard.marking(take self, id: TreeId) -> Orchard {
+  require id < @trees.size
+
+  @trees[id].is_marked = true
+  self
+}
+
 pub fn Orchard.weight(self, a: TreeId, b: TreeId) -> Weight {
   require a < @trees.size, b < @trees.size
 

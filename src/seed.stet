@@ -17,7 +17,7 @@ pub const seeds_per_tree = 1_000_000_000
 pub data Share { part: Int, whole: Int } where 0 <= part <= whole
 
 // Each seed is counted twice, for its mother and for its father.
-pub type Crop { parentages: Map<CloneId, Int> = Map(), total: Int = 0 }
+pub type Crop { parentages: Map<CloneId, Int> = Map(), pub readonly total: Int = 0 }
 
 // How many of the first `trees` trees bear seed.
 spec fn bearers(orchard: Orchard, stage: Stage, trees: Int) -> Int {
@@ -113,13 +113,18 @@ pub fn crop(orchard: Orchard, stage: Stage) -> Crop {
             }
       }
 
-      fathered = seeds_per_tree.mul_div(source.weight.units, total.units, :down)
-        else panic("a source has some of the pollen, and no more than all")
-      estimate.parentages.get_or_insert(father, 0) += fathered
+      estimate.parentages.get_or_insert(father, 0) += fathered(source.weight.units, total.units)
     }
   }
 
   estimate
+}
+
+// How many of a tree's seeds come from a source that has this much of its pollen.
+pub fn fathered(weight: Int, total: Int) -> Int {
+  if total == 0 { return 0 }
+  seeds_per_tree.mul_div(weight, total, :down)
+    else panic("a source has no more than all the pollen")
 }
 
 pub fn Crop.share(self, clone: CloneId) -> Share {

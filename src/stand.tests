@@ -1,0 +1,32 @@
+import ./model { World }
+import ./worlds { read_world }
+
+type Place = Int where 0 <= it <= 6
+
+test "after each felling, what's kept is what would be worked out afresh" (
+  world: World,
+  fellings: List<Place>,
+) {
+  (pedigree, orchard) = read_world(world)
+  var stand = Stand(orchard, pedigree.clones.size)
+  for id in fellings {
+    stand.fell(id)
+    expect stand.orchard.trees[id].is_marked
+    expect stand == Stand(stand.orchard, pedigree.clones.size)
+  }
+}
+
+test "a tree's dependents are those that would drop below the limit, or further below it" (
+  world: World,
+  felled: Place,
+) {
+  (pedigree, orchard) = read_world(world)
+  after = orchard.marking(felled)
+  expected = List.filled_by(7, id => TreeId(id)).filter(id => {
+    had = pollen.partner_clones(orchard, id, :after_removals).size
+    left = pollen.partner_clones(after, id, :after_removals).size
+    id != felled and left < had and left < world.min_partners
+  })
+
+  expect Stand(orchard, pedigree.clones.size).dependents(felled, world.min_partners) == expected
+}
