@@ -33,6 +33,18 @@ pub fn Fraction.plus(self, other: Fraction) -> Fraction {
   in_lowest_terms(@numerator_over(common).add(other.numerator_over(common)), common)
 }
 
+// Returns none if `other` is the greater.
+pub fn Fraction.minus(self, other: Fraction) -> Fraction? {
+  common = max(@exponent, other.exponent)
+  in_lowest_terms(try @numerator_over(common).checked_sub(other.numerator_over(common)), common)
+}
+
+// Returns -1, 0 or 1 if this number is less than, equal to or greater than `other`.
+pub fn Fraction.compare(self, other: Fraction) -> Int {
+  common = max(@exponent, other.exponent)
+  @numerator_over(common).compare(other.numerator_over(common))
+}
+
 // The numerator that this number has if its denominator is `2^exponent`.
 fn Fraction.numerator_over(self, exponent: Size) -> Nat {
   require exponent >= @exponent

@@ -22,3 +22,11 @@ test "sums and multiples are exact, and in lowest terms" {
   expect "{eighth.times(0)} {eighth.times(6)} {eighth.times(24)}" == "0 3/4 3"
   expect "{eighth.times(23).rounded_down()}" == "2"
 }
+
+test "a difference far beyond 64 bits is noticed" {
+  var tiny = one
+  for _ in 0..70 { tiny = mean(tiny, zero) }
+  more = one.plus(tiny)
+  expect more.compare(one) == 1 and one.compare(more) == -1 and more.compare(more) == 0
+  expect more.minus(tiny) == one and one.minus(more) is none
+}

@@ -230,6 +230,56 @@ fn World.printed_share(self, clone: Int, is_after: Bool) -> Text {
   percent(part, whole)
 }
 
+pub fn World.without(self, at: Int) -> World {
+  var world = self
+  world.plants[at].fate = :remove
+  world
+}
+
+fn World.close_partners(self, at: Int) -> List<Int> {
+  places.filter(
+    other => @pollen(at, other, true) > 0
+      and @kinship(@plants[at].clone, @plants[other].clone) >= 64 * (@close_sixteenths + 1)
+  )
+}
+
+fn World.candidates(self) -> List<Int> { places.filter(at => @close_partners(at).size > 0) }
+
+fn World.copies(self, at: Int) -> Int {
+  places.count(other => @stands(other, true) and @plants[other].clone == @plants[at].clone)
+}
+
+// Why a tree can't be felled.
+fn World.bar(self, at: Int, min_copies: Int) -> Text? {
+  after = @without(at)
+  if after.copies(at) < min_copies { return "too few copies" }
+  for other in places {
+    left = after.partners(other, true).size
+    if after.stands(other, true) and left < @partners(other, true).size and left < @min_partners {
+      return "needed by {tree_name(other)}"
+    }
+  }
+
+  for clone in clones {
+    fault = "dominant C{clone}"
+    if after.faults(true).has(fault) and not @faults(true).has(fault) {
+      return "would make C{clone} dominant"
+    }
+  }
+
+  none
+}
+
+// The places of the trees that `plan` proposes, in order.
+pub fn World.proposals(self, most: Int?, min_copies: Int) -> List<Int> {
+  if most == 0 { return [] }
+  at = @candidates()
+      .filter(at => @bar(at, min_copies) is none)
+      .min_by(at => (-@weighted_kinship(at, @close_partners(at)), -@copies(at), at))
+    else return []
+  [at] + @without(at).proposals(most.map(n => n - 1), min_copies)
+}
+
 // The exact inbreeding of the seed once the marked trees are gone, as a part and a whole.
 pub fn World.inbreeding(self) -> (Int, Int) {
   bearers = places.filter(at => @all_pollen(at, true) > 0)

@@ -1,0 +1,158 @@
+// Proposes which trees to fell, one at a time, to part the close relatives.
+import ./faults
+import ./fraction { Fraction }
+import ./inbreeding
+import ./kinship { Kinships }
+import ./limits { Count, Limits, exceeds }
+import ./orchard { Orchard, TreeId }
+import ./pedigree { CloneId, Pedigree }
+import ./seed { Share }
+import ./stand { Stand }
+
+// Why a tree can't be felled.
+pub type Bar = too_few_copies | needed_by(TreeId) | would_make_dominant(CloneId)
+
+// `pairs` is how many pairs of close relatives it clears at its turn.
+pub data Removal { tree: TreeId, pairs: Int }
+pub data Barred { tree: TreeId, bar: Bar }
+
+// How an orchard does once its marked trees are gone.
+pub data Outcome { faults: Int, inbreeding: Share }
+
+// `before` is the outcome without these removals, and `after` is with them.
+pub data Plan { removals: List<Removal>, must_stay: List<Barred>, before: Outcome, after: Outcome }
+
+pub fn propose(
+  orchard: Orchard,
+  edit kinships: Kinships,
+  limits: Limits,
+  min_copies: Count,
+  most: Count?,
+) -> Plan {
+  var planner = Planner(orchard, edit kinships, limits, min_copies)
+  var removals = List<Removal>()
+  while removals.size != most {
+    tree = planner.next_to_fell(kinships.pedigree) else break
+    removals.push(Removal { tree, pairs: planner.burdens[tree].pairs })
+    planner.fell(tree, edit kinships)
+  }
+
+  must_stay = orchard.in_map_order()
+    .filter(tree => planner.is_candidate(tree))
+    .filter_map(tree => planner.bar(tree, kinships.pedigree).map(bar => Barred { tree, bar }))
+  Plan {
+    removals,
+    must_stay,
+    before: outcome(orchard, edit kinships, limits),
+    after: outcome(planner.stand.orchard, edit kinships, limits),
+  }
+}
+
+fn outcome(orchard: Orchard, edit kinships: Kinships, limits: Limits) -> Outcome {
+  Outcome {
+    faults: faults.find(orchard, edit kinships, limits).count_at(:after_removals),
+    inbreeding: inbreeding.of_seed(orchard, edit kinships),
+  }
+}
+
+// A tree's standing partners that are too close: how many, and their sum of weight times kinship.
+data Burden { pairs: Int = 0, sum: Fraction = Fraction.whole(0) }
+
+// `copies` counts each clone's standing trees, and `burdens` has an entry for each tree.
+type Planner {
+  stand: Stand,
+  limits: Limits,
+  min_copies: Count,
+  copies: List<Int>,
+  burdens: List<Burden>,
+}
+
+fn Planner.new(
+  orchard: Orchard,
+  edit kinships: Kinships,
+  limits: Limits,
+  min_copies: Count,
+) -> Planner {
+  clone_count = kinships.pedigree.clones.size
+  var planner = Planner {
+    stand: Stand(orchard, clone_count),
+    limits,
+    min_copies,
+    copies: List.filled(clone_count, 0),
+    burdens: List.filled(orchard.trees.size, Burden {}),
+  }
+
+  for id, tree in orchard.trees {
+    if tree.is_standing(:after_removals) { planner.copies[tree.clone] += 1 }
+    for (_, load) in planner.close_partners(id, edit kinships) {
+      edit burden = planner.burdens[id]
+      burden = Burden { pairs: burden.pairs + 1, sum: burden.sum.plus(load) }
+    }
+  }
+
+  planner
+}
+
+// Each standing partner that's too close, with its weight times its kinship.
+fn Planner.close_partners(self, id: TreeId, edit kinships: Kinships) -> List<(TreeId, Fraction)> {
+  orchard = @stand.orchard
+  @stand.partners(id).filter_map(other => {
+    kinship = kinships.between(orchard.trees[id].clone, orchard.trees[other].clone)
+    if not @limits.close.is_too_close(kinship) { return none }
+    (other, kinship.times(u64(orchard.weight(id, other).units)))
+  })
+}
+
+fn Planner.fell(edit self, id: TreeId, edit kinships: Kinships) {
+  for (other, load) in @close_partners(id, edit kinships) {
+    edit burden = @burdens[other]
+    burden.pairs -= 1
+    burden.sum = burden.sum.minus(load) else panic("a pair weighs the same on both its trees")
+  }
+
+  @burdens[id] = Burden {}
+  @copies[@stand.orchard.trees[id].clone] -= 1
+  @stand.fell(id)
+}
+
+fn Planner.is_candidate(self, id: TreeId) -> Bool { @burdens[id].pairs > 0 }
+
+fn Planner.copies_of(self, id: TreeId) -> Int { @copies[@stand.orchard.trees[id].clone] }
+
+fn Planner.goes_before(self, a: TreeId, b: TreeId) -> Bool {
+  order = @burdens[a].sum.compare(@burdens[b].sum)
+  if order != 0 { return order > 0 }
+  if @copies_of(a) != @copies_of(b) { return @copies_of(a) > @copies_of(b) }
+  @stand.orchard.trees[a].line < @stand.orchard.trees[b].line
+}
+
+fn Planner.next_to_fell(self, pedigree: Pedigree) -> TreeId? {
+  var best: TreeId? = none
+  for id in 0..@burdens.size {
+    if not @is_candidate(id) or (best is some(other) and @goes_before(other, id)) { continue }
+    if @bar(id, pedigree) is none { best = id }
+  }
+
+  best
+}
+
+// Returns the first reason why the tree can't be felled, if there is one.
+fn Planner.bar(self, id: TreeId, pedigree: Pedigree) -> Bar? {
+  if @copies_of(id) <= @min_copies { return :too_few_copies }
+
+  dependents = @stand.dependents(id, @limits.min_partners)
+  if dependents.min_by(other => @stand.orchard.trees[other].line) is some(first) {
+    return :needed_by(first)
+  }
+
+  after = @stand.crop_without(id)
+  var tipped = List<CloneId>()
+  for clone in 0..pedigree.clones.size {
+    if exceeds(after.share(clone), @limits.max_share)
+        and not exceeds(@stand.crop.share(clone), @limits.max_share) {
+      tipped.push(clone)
+    }
+  }
+
+  :would_make_dominant(try tipped.min_by(clone => pedigree.clones[clone].name[..]))
+}
