@@ -6,9 +6,10 @@ import unicode
 import ./faults
 import ./input
 import ./kinship { Kinships }
-import ./limits { Limits }
+import ./limits { Count, Limits }
 import ./orchard { Orchard, TreeId }
 import ./pedigree { CloneId, Pedigree }
+import ./plan
 import ./report
 import ./sheet { Mistake }
 
@@ -16,11 +17,20 @@ import ./sheet { Mistake }
 type Command =
   // report the faults, and what the removals would do to them
   | check(folder: cli.File, Limits)
+  // propose which trees to fell, to part the close relatives
+  | plan(folder: cli.File, Limits, PlanOptions)
   // estimate where these trees, or all, get their pollen
   | sources(folder: cli.File, trees: List<Text>)
   | kinship(folder: cli.File, first: Text, second: Text)  // print the kinship of two clones
 
 Command is cli.Cli
+
+data PlanOptions {
+  most: Count?,           // propose at most this many trees
+  min_copies: Count = 1,  // how many standing trees each clone has to keep
+}
+
+PlanOptions is cli.Cli { most as "--most N", min_copies as "--min-copies N" }
 
 const exit_faults_found: u8 = 1
 const exit_bad_input: u8 = 2
@@ -66,6 +76,14 @@ fn check(folder: Path, limits: Limits) -> u8 {
   found = faults.find(orchard, edit kinships, limits)
   print(report.check(orchard, kinships.pedigree, limits, found))
   if found.count_at(:after_removals) > 0 { exit_faults_found } else { 0 }
+}
+
+fn show_plan(folder: Path, limits: Limits, options: PlanOptions) -> u8 {
+  var kinships = Kinships(read_pedigree(folder))
+  orchard = read_orchard(folder, kinships.pedigree)
+  proposed = plan.propose(orchard, edit kinships, limits, options.min_copies, options.most)
+  print(report.proposal(orchard, kinships.pedigree, limits, proposed))
+  if proposed.after.faults > 0 { exit_faults_found } else { 0 }
 }
 
 fn find_tree(orchard: Orchard, name: Str) -> TreeId {
@@ -119,6 +137,7 @@ fn run() -> u8 {
 
   match command {
     :check(folder, limits) => check(folder.path(), limits)
+    :plan(folder, limits, options) => show_plan(folder.path(), limits, options)
     :sources(folder, trees) => show_sources(folder.path(), trees)
     :kinship(folder, first, second) => show_kinship(folder.path(), first, second)
   }

@@ -1,6 +1,6 @@
 // These tests run the real main on a simulated machine.
 import server/scenarios { CommandResult, run_command, write_file }
-import ./model { World }
+import ./model { Level, World }
 
 const example_map: [u8] = embed "../example/map.csv"
 const example_pedigree: [u8] = embed "../example/pedigree.csv"
@@ -170,18 +170,25 @@ test "check names every removal that costs a tree a partner, in the map's order"
   })
 }
 
+fn write_world(world: World) {
+  files = world.files()
+  write_file("world/pedigree.csv", files.pedigree)
+  write_file("world/flowering.csv", files.flowering)
+  write_file("world/map.csv", files.map)
+  write_file("world/weights.csv", files.weights)
+}
+
+fn options_of(world: World) -> Text {
+  close = "--close {world.close_sixteenths + 1}/16"
+  "{close} --min-partners {world.min_partners} --max-share {10 * (world.max_share_tens + 1)}"
+}
+
 test "all that check and sources print, and the exit code, match the model" (world: World)
     with scenarios {
-  files = world.files()
-  close = "--close {world.close_sixteenths + 1}/16"
-  others = "--min-partners {world.min_partners} --max-share {10 * (world.max_share_tens + 1)}"
   exit_code: u8 = if world.faults(true).is_empty() { 0 } else { 1 }
   scenarios.run(main, autostart: false, () => {
-    write_file("world/pedigree.csv", files.pedigree)
-    write_file("world/flowering.csv", files.flowering)
-    write_file("world/map.csv", files.map)
-    write_file("world/weights.csv", files.weights)
-    expect run_command("check world {close} {others}")
+    write_world(world)
+    expect run_command("check world {options_of(world)}")
       == CommandResult { exit_code, stdout: world.report() }
     expect run_command("sources world") == CommandResult { stdout: world.sources() }
   })
@@ -277,5 +284,207 @@ test "the help goes to standard output" with scenarios {
     """
   with_example(() => {
     expect run_command("kinship --help") == CommandResult { stdout: expected }
+  })
+}
+
+const grafts_map = """
+  tree,clone,x,y,status
+  A1,Foss,0,0,alive
+  A2,Gran,6,0,alive
+  A3,Eide,12,0,alive
+  A4,Aspa,18,0,alive
+  B1,Foss,0,6,alive
+  B2,Dal,6,6,alive
+  B3,Foss,12,6,dead
+  B4,Gran,18,6,alive
+  C1,Gran,0,12,remove
+  C2,Brekke,6,12,alive
+  C3,Aspa,12,12,alive
+  C4,Dal,18,12,alive
+  """
+
+const grafts_limits = "--min-partners 2 --max-share 30"
+
+const grafts_plan = """
+  12 trees: 1 dead, 1 marked for removal.
+  Limits: kinship under 1/8, at least 2 partners, at most 30% of the seed.
+
+  Further removals (3):
+    A1 (Foss)  clears 1 pair
+    C4 (Dal)   clears 1 pair
+    C3 (Aspa)  clears 2 pairs
+
+  Inbreeding of the seed: 5.97% without further removals, 0.00% with them.
+  4 faults without further removals, and 0 with them.
+
+  """
+
+// Aspa is a half sibling of both Brekke and Dal, and all the clones flower together.
+fn with_grafts(map: Str, scene: fn()) {
+  pedigree = "P,,\nQ,,\nAspa,P,Q\nBrekke,P,\nDal,Q,\nEide,,\nFoss,,\nGran,,"
+  periods =
+    ["Aspa", "Brekke", "Dal", "Eide", "Foss", "Gran"].map(clone => "{clone},2026-05-10,2026-05-20")
+  scenarios.run(main, autostart: false, () => {
+    write_file("o/map.csv", map)
+    write_file("o/pedigree.csv", "clone,mother,father\n{pedigree}")
+    write_file("o/flowering.csv", "clone,start,end\n{periods.join("\n")}")
+    write_file("o/weights.csv", "up_to,weight\n6,1\n9,0.5")
+    scene()
+  })
+}
+
+test "plan proposes removals until no relatives are too close" with scenarios {
+  with_grafts(grafts_map, () => {
+    expect run_command("plan o {grafts_limits}") == CommandResult { stdout: grafts_plan }
+  })
+}
+
+test "plan stops at --most, and lists only the barred trees as having to stay" with scenarios {
+  expected = """
+    12 trees: 1 dead, 1 marked for removal.
+    Limits: kinship under 1/8, at least 2 partners, at most 30% of the seed.
+
+    Further removals (1):
+      A1 (Foss)  clears 1 pair
+
+    Close relatives that must stay (2):
+      C2 (Brekke)  too few copies
+      C3 (Aspa)    needed by C4
+
+    Inbreeding of the seed: 5.97% without further removals, 2.58% with them.
+    4 faults without further removals, and 3 with them.
+
+    """
+  with_grafts(grafts_map, () => {
+    expect run_command("plan o {grafts_limits} --most 1")
+      == CommandResult { exit_code: 1, stdout: expected }
+  })
+}
+
+test "plan gives each kind of reason why a tree must stay" with scenarios {
+  map = """
+    tree,clone,x,y,status
+    A1,Gran,0,0,dead
+    A2,Gran,6,0,alive
+    A3,Foss,12,0,alive
+    A4,Brekke,18,0,alive
+    B1,Eide,0,6,alive
+    B2,Gran,6,6,alive
+    B3,Brekke,12,6,alive
+    B4,Brekke,18,6,remove
+    C1,Eide,0,12,alive
+    C2,Brekke,6,12,alive
+    C3,Aspa,12,12,alive
+    C4,Brekke,18,12,alive
+    """
+  expected = """
+    12 trees: 1 dead, 1 marked for removal.
+    Limits: kinship under 1/8, at least 2 partners, at most 30% of the seed.
+
+    Further removals (2):
+      B3 (Brekke)  clears 4 pairs
+      C1 (Eide)    clears 1 pair
+
+    Close relatives that must stay (5):
+      A2 (Gran)    would make Brekke dominant
+      B2 (Gran)    needed by C3
+      C2 (Brekke)  needed by B1
+      C3 (Aspa)    too few copies
+      C4 (Brekke)  would make Gran dominant
+
+    Inbreeding of the seed: 14.17% without further removals, 7.50% with them.
+    11 faults without further removals, and 5 with them.
+
+    """
+  with_grafts(map, () => {
+    expect run_command("plan o {grafts_limits}") == CommandResult { exit_code: 1, stdout: expected }
+  })
+}
+
+test "plan fells seedlings only with --min-copies 0" with scenarios {
+  map = """
+    tree,clone,x,y,status
+    T1,S1,0,0,alive
+    T2,S2,8,0,alive
+    T3,S3,16,0,alive
+    T4,S4,0,6,alive
+    T5,S5,8,6,alive
+    T6,S6,16,6,alive
+    T7,S7,22,6,alive
+    T8,S8,22,0,alive
+    T9,S9,19,3,alive
+    """
+  pedigree =
+    "P,,\nQ,,\nR,,\nU,,\nV,,\nS1,P,\nS2,P,Q\nS3,Q,\nS4,,\nS5,,\nS6,U,V\nS7,U,V\nS8,,\nS9,U,V"
+  in_may = List.filled_by(8, at => "S{at + 1},2026-05-10,2026-05-20").join("\n")
+  by_default = """
+    9 trees: 0 dead, 0 marked for removal.
+    Limits: kinship under 1/8, at least 1 partner, at most 50% of the seed.
+
+    No further removals.
+
+    Close relatives that must stay (5):
+      T1 (S1)  too few copies
+      T2 (S2)  too few copies
+      T3 (S3)  too few copies
+      T6 (S6)  too few copies
+      T7 (S7)  too few copies
+
+    Inbreeding of the seed: 3.85% without further removals, 3.85% with them.
+    4 faults without further removals, and 4 with them.
+
+    """
+  with_no_copies = """
+    9 trees: 0 dead, 0 marked for removal.
+    Limits: kinship under 1/8, at least 1 partner, at most 50% of the seed.
+
+    Further removals (2):
+      T6 (S6)  clears 1 pair
+      T2 (S2)  clears 2 pairs
+
+    Inbreeding of the seed: 3.85% without further removals, 0.00% with them.
+    4 faults without further removals, and 1 with them.
+
+    """
+  with_grafts(map, () => {
+    write_file("o/pedigree.csv", "clone,mother,father\n{pedigree}")
+    write_file("o/flowering.csv", "clone,start,end\n{in_may}\nS9,2026-06-10,2026-06-20")
+    command = "plan o --min-partners 1 --max-share 50"
+    expect run_command(command) == CommandResult { exit_code: 1, stdout: by_default }
+    expect run_command("{command} --min-copies 0")
+      == CommandResult { exit_code: 1, stdout: with_no_copies }
+  })
+}
+
+test "all that plan prints, and the exit code, match the model" (
+  world: World,
+  min_copies: Level,
+  most: Level?,
+) with scenarios {
+  (stdout, after) = world.plan(most.map(n => Int(n)), min_copies)
+  exit_code: u8 = if after.faults(true).is_empty() { 0 } else { 1 }
+  options = "--min-copies {min_copies}{most.map(n => " --most {n}") else ""}"
+  scenarios.run(main, autostart: false, () => {
+    write_world(world)
+    expect run_command("plan world {options_of(world)} {options}")
+      == CommandResult { exit_code, stdout }
+  })
+}
+
+test "plan's numbers are whole, and 0 or more" with scenarios {
+  option = each("--most", "--min-copies")
+  with_example(() => {
+    expect run_command("plan example {option} -1")
+      == refusal("{option} must be at least 0 (see --help)")
+    expect run_command("plan example {option} 1.5")
+      == refusal("{option} has to be an integer (see --help)")
+  })
+}
+
+test "a name in a reason can't add a line to the plan, or control the terminal" with scenarios {
+  rows = "T1,Dal,0,0,alive\nT2,Dal,6,0,alive\n\"T\n\u{1b}[2J\",Eide,15,0,alive"
+  with_grafts("tree,clone,x,y,status\n{rows}", () => {
+    expect run_command("plan o --most 0").stdout
+      .contains("  T2 (Dal)  needed by T\u{fffd}\u{fffd}[2J\n")
   })
 }

@@ -131,14 +131,20 @@ pub fn World.files(self) -> Files {
   Files { pedigree: parents, flowering: periods, map, weights }
 }
 
-// What `check` prints.
-pub fn World.report(self) -> Text {
+fn World.first_lines(self) -> Text {
   dead = @plants.count(plant => plant.fate is :dead)
   marked = @plants.count(plant => plant.fate is :remove)
   close = lowest_terms(@close_sixteenths + 1, 16)
   var text = "7 trees: {dead} dead, {marked} marked for removal.\n"
   text.add("Limits: kinship under {close}, at least {plural(@min_partners, "partner")}, ")
   text.add("at most {10 * (@max_share_tens + 1)}% of the seed.\n")
+  text
+}
+
+// What `check` prints.
+pub fn World.report(self) -> Text {
+  marked = @plants.count(plant => plant.fate is :remove)
+  var text = @first_lines()
   for (verb, is_now, is_after) in [
     ("create", false, true),
     ("leave", true, true),
@@ -278,6 +284,44 @@ pub fn World.proposals(self, most: Int?, min_copies: Int) -> List<Int> {
       .min_by(at => (-@weighted_kinship(at, @close_partners(at)), -@copies(at), at))
     else return []
   [at] + @without(at).proposals(most.map(n => n - 1), min_copies)
+}
+
+// What `plan` prints, and the orchard with its proposals marked.
+pub fn World.plan(self, most: Int?, min_copies: Int) -> (Text, World) {
+  var after = self, removals = List<List<Text>>(), kept = List<List<Text>>()
+  for at in @proposals(most, min_copies) {
+    removals.push([@label(at), "clears {plural(after.close_partners(at).size, "pair")}"])
+    after = after.without(at)
+  }
+
+  for at in after.candidates() {
+    if after.bar(at, min_copies) is some(reason) { kept.push([@label(at), reason]) }
+  }
+
+  var text = @first_lines()
+  if removals.is_empty() {
+    text.add("\nNo further removals.\n")
+  } else {
+    text.add("\nFurther removals ({removals.size}):\n{table_of(removals, left_columns: 2)}")
+  }
+
+  if not kept.is_empty() {
+    text.add("\nClose relatives that must stay ({kept.size}):\n{table_of(kept, left_columns: 2)}")
+  }
+
+  text.add("\nInbreeding of the seed: {@printed_inbreeding()} without further removals, ")
+  text.add("{after.printed_inbreeding()} with them.\n")
+  text.add("{plural(@faults(true).size, "fault")} without further removals, ")
+  (text + "and {after.faults(true).size} with them.\n", after)
+}
+
+// The printed figure is the estimate, in which each tree's average is in whole billionths.
+fn World.printed_inbreeding(self) -> Text {
+  bearers = places.filter(at => @all_pollen(at, true) > 0)
+  part = bearers.sum(
+    at => 1_000_000_000 * @weighted_kinship(at, places) / (1024 * @all_pollen(at, true))
+  )
+  percent(part, 1_000_000_000 * bearers.size)
 }
 
 // The exact inbreeding of the seed once the marked trees are gone, as a part and a whole.

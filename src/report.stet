@@ -6,6 +6,7 @@ import ./kinship { Kinships }
 import ./limits { Limits, Percent }
 import ./orchard { Orchard, TreeId }
 import ./pedigree { Pedigree }
+import ./plan { Bar, Plan }
 import ./pollen
 import ./weighting
 
@@ -61,15 +62,21 @@ table heading(effect: Effect) -> Str {
   :cleared => "Faults that the removals would clear"
 }
 
-pub fn check(orchard: Orchard, pedigree: Pedigree, limits: Limits, faults: Faults) -> Text {
-  proved require faults.are_those_of(orchard, pedigree, limits)
-
+fn preamble(orchard: Orchard, limits: Limits) -> Text {
   dead = orchard.trees.count(tree => tree.life is :dead)
   marked = orchard.trees.count(tree => tree.is_marked)
   trees = orchard.trees.size.with_noun("tree", "trees")
   var text = "{trees}: {dead.with_commas()} dead, {marked.with_commas()} marked for removal.\n"
   text.add("Limits: kinship under {limits.close}, at least {partners(limits.min_partners)}, ")
   text.add("at most {limits.max_share.text().without_trailing_zeros()}% of the seed.\n")
+  text
+}
+
+pub fn check(orchard: Orchard, pedigree: Pedigree, limits: Limits, faults: Faults) -> Text {
+  proved require faults.are_those_of(orchard, pedigree, limits)
+
+  marked = orchard.trees.count(tree => tree.is_marked)
+  var text = preamble(orchard, limits)
   for effect in Effect.all {
     rows = relatives_rows(orchard, pedigree, faults.relatives, effect)
       + isolated_rows(orchard, pedigree, faults.isolated, effect)
@@ -157,5 +164,41 @@ fn dominance(fault: Dominant) -> Text {
     "{now} of the seed"
   } else {
     "{now} of the seed now, {after} after"
+  }
+}
+
+pub fn proposal(orchard: Orchard, pedigree: Pedigree, limits: Limits, plan: Plan) -> Text {
+  var text = "{preamble(orchard, limits)}\n"
+  if plan.removals.is_empty() {
+    text.add("No further removals.\n")
+  } else {
+    rows: List<List<Text>> = plan.removals.map(removal => [
+      label(orchard, pedigree, removal.tree),
+      "clears {removal.pairs.with_noun("pair", "pairs")}",
+    ])
+    text.add(section("Further removals ({rows.size.with_commas()}):", rows, []))
+  }
+
+  if not plan.must_stay.is_empty() {
+    rows: List<List<Text>> = plan.must_stay.map(barred => [
+      label(orchard, pedigree, barred.tree),
+      reason(orchard, pedigree, barred.bar),
+    ])
+    text.add("\n{section("Close relatives that must stay ({rows.size.with_commas()}):", rows, [])}")
+  }
+
+  (before, after) = (plan.before, plan.after)
+  text.add("\nInbreeding of the seed: {percent(before.inbreeding.part, before.inbreeding.whole)} ")
+  text.add("without further removals, ")
+  text.add("{percent(after.inbreeding.part, after.inbreeding.whole)} with them.\n")
+  text.add("{before.faults.with_noun("fault", "faults")} without further removals, ")
+  text + "and {after.faults.with_commas()} with them.\n"
+}
+
+fn reason(orchard: Orchard, pedigree: Pedigree, bar: Bar) -> Text {
+  match bar {
+    :too_few_copies => "too few copies"
+    :needed_by(tree) => "needed by {orchard.trees[tree].name}"
+    :would_make_dominant(clone) => "would make {pedigree.clones[clone].name} dominant"
   }
 }
