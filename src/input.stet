@@ -198,6 +198,11 @@ fn read_tree(row: Row, pedigree: Pedigree, periods: Map<CloneId, Period>) -> Tre
   }
 }
 
+// Returns the text of a map with these trees, which were read from it, marked for removal.
+pub fn with_marks(map: Str, trees: [Tree]) -> Text {
+  sheet.with_cells(map, "status", Set.of(trees.map(tree => tree.line)), Status.remove.name)
+}
+
 fn read_coordinate(row: Row, column: Str) -> Coordinate {
   parse_coordinate(row.required(column))
     else fail row.invalid(column, "from -100000000 to 100000000 meters")

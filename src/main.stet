@@ -1,4 +1,4 @@
-// The command line. This is the only module that reads files or prints.
+// The command line. This is the only module that uses files or prints.
 import cli
 import io
 import system
@@ -28,15 +28,22 @@ Command is cli.Cli
 data PlanOptions {
   most: Count?,           // propose at most this many trees
   min_copies: Count = 1,  // how many standing trees each clone has to keep
+  save: cli.File?,        // write a new map here, with the proposed trees marked for removal
 }
 
-PlanOptions is cli.Cli { most as "--most N", min_copies as "--min-copies N" }
+PlanOptions is cli.Cli {
+  most as "--most N", min_copies as "--min-copies N", save as "--save FILE"
+}
 
 const exit_faults_found: u8 = 1
 const exit_bad_input: u8 = 2
 const exit_output_lost: u8 = 3
 
 type OutputLost { reason: Text }
+type NotSaved { error: io.Error }
+
+// No existing file is ever changed.
+claim never uses files except [files.read, io.save_new]
 
 fn print(text: Str) {
   io.with_stdout(add => add(text)) catch e { fail OutputLost { reason: "{e.text()}" } }
@@ -49,9 +56,15 @@ fn read_pedigree(folder: Path) -> Pedigree {
 }
 
 fn read_orchard(folder: Path, pedigree: Pedigree) -> Orchard {
+  read_orchard_and_map(folder, pedigree).0
+}
+
+// Also returns the map's text, so that a saved map is the one that was planned for.
+fn read_orchard_and_map(folder: Path, pedigree: Pedigree) -> (Orchard, Text) {
   periods = input.read_flowering(read_file(folder, input.flowering_file), pedigree)
-  trees = input.read_map(read_file(folder, input.map_file), pedigree, periods)
-  Orchard(trees, input.read_weights(read_file(folder, input.weights_file)))
+  map = read_file(folder, input.map_file)
+  trees = input.read_map(map, pedigree, periods)
+  (Orchard(trees, input.read_weights(read_file(folder, input.weights_file))), map)
 }
 
 fn check(folder: Path, limits: Limits) -> u8 {
@@ -80,10 +93,24 @@ fn check(folder: Path, limits: Limits) -> u8 {
 
 fn show_plan(folder: Path, limits: Limits, options: PlanOptions) -> u8 {
   var kinships = Kinships(read_pedigree(folder))
-  orchard = read_orchard(folder, kinships.pedigree)
+  (orchard, map) = read_orchard_and_map(folder, kinships.pedigree)
+  if options.save is some(file) { refuse_if_taken(file.path()) }
   proposed = plan.propose(orchard, edit kinships, limits, options.min_copies, options.most)
+
+  // Saving comes first, since a refusal has to print no report.
+  if options.save is some(file) {
+    felled = proposed.removals.map(removal => orchard.trees[removal.tree])
+    io.save_new(file.path(), input.with_marks(map, felled)) catch error { fail NotSaved { error } }
+  }
+
   print(report.proposal(orchard, kinships.pedigree, limits, proposed))
   if proposed.after.faults > 0 { exit_faults_found } else { 0 }
+}
+
+// Saving would refuse it too, but only after the planning, and a full disk might be noticed first.
+fn refuse_if_taken(path: Path) {
+  is_taken = io.exists(path) catch error { fail NotSaved { error } }
+  if is_taken { fail NotSaved { error: io.error(path, :exists) } }
 }
 
 fn find_tree(orchard: Orchard, name: Str) -> TreeId {
@@ -152,6 +179,10 @@ fn main() -> u8 {
     match e {
       Mistake(mistake) => complain(exit_bad_input, "{mistake}")
       io.Error(error) => complain(exit_bad_input, "{error}")
+      NotSaved(failure) => complain(
+        if failure.error.reason is :exists { exit_bad_input } else { exit_output_lost },
+        "the map wasn't saved: {failure.error}",
+      )
       OutputLost(lost) => complain(exit_output_lost, "the output is incomplete: {lost.reason}")
     }
   }

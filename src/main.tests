@@ -456,7 +456,7 @@ test "plan fells seedlings only with --min-copies 0" with scenarios {
   })
 }
 
-test "all that plan prints, and the exit code, match the model" (
+test "all that plan prints and saves, and the exit code, match the model" (
   world: World,
   min_copies: Level,
   most: Level?,
@@ -466,8 +466,9 @@ test "all that plan prints, and the exit code, match the model" (
   options = "--min-copies {min_copies}{most.map(n => " --most {n}") else ""}"
   scenarios.run(main, autostart: false, () => {
     write_world(world)
-    expect run_command("plan world {options_of(world)} {options}")
+    expect run_command("plan world {options_of(world)} {options} --save new.csv")
       == CommandResult { exit_code, stdout }
+    expect scenarios.read_file("new.csv") == after.files().map
   })
 }
 
@@ -486,5 +487,90 @@ test "a name in a reason can't add a line to the plan, or control the terminal" 
   with_grafts("tree,clone,x,y,status\n{rows}", () => {
     expect run_command("plan o --most 0").stdout
       .contains("  T2 (Dal)  needed by T\u{fffd}\u{fffd}[2J\n")
+  })
+}
+
+test "check agrees with plan about the map that it saved, which keeps its notes" with scenarios {
+  map = """
+    tree,clone,x,y,status,note
+    A1,Foss,0,0,alive,"leans, staked"
+    A2,Gran,6,0,alive,
+    A3,Eide,12,0,alive,
+    A4,Aspa,18,0,alive,
+    B1,Foss,0,6,alive,
+    B2,Dal,6,6,alive,
+    B3,Foss,12,6,dead,
+    B4,Gran,18,6,alive,
+    C1,Gran,0,12,remove,
+    C2,Brekke,6,12,alive,
+    C3,Aspa,12,12,alive,
+    C4,Dal,18,12,alive,
+
+    """
+  checked = """
+    12 trees: 1 dead, 4 marked for removal.
+    Limits: kinship under 1/8, at least 2 partners, at most 30% of the seed.
+
+    Faults that the removals would clear (4):
+      same clone  A1 (Foss) and B1 (Foss)    kinship 1/2, 6.0 m apart
+      relatives   B2 (Dal) and C3 (Aspa)     kinship 1/8, 8.5 m apart
+      relatives   C2 (Brekke) and C3 (Aspa)  kinship 1/8, 6.0 m apart
+      relatives   C3 (Aspa) and C4 (Dal)     kinship 1/8, 6.0 m apart
+
+    4 faults now, and 0 after the removals.
+
+    """
+  with_grafts(map, () => {
+    for name in ["pedigree.csv", "flowering.csv", "weights.csv"] {
+      write_file("next/{name}", scenarios.read_file("o/{name}") else panic("it was written"))
+    }
+
+    expect run_command("plan o {grafts_limits} --save next/map.csv")
+      == CommandResult { stdout: grafts_plan }
+    expect run_command("check next {grafts_limits}") == CommandResult { stdout: checked }
+    expect scenarios.read_file("next/map.csv")
+      == map
+        .replace("A1,Foss,0,0,alive", "A1,Foss,0,0,remove")
+        .replace("C3,Aspa,12,12,alive", "C3,Aspa,12,12,remove")
+        .replace("C4,Dal,18,12,alive", "C4,Dal,18,12,remove")
+  })
+}
+
+test "plan won't save over anything, even if the disk is full" with scenarios {
+  name = each("o/map.csv", "o")
+  with_grafts(grafts_map, () => {
+    if each(false, true) {
+      scenarios.main_host().edit_disk(disk => { disk.free_bytes = 0 })
+    }
+
+    expect run_command("plan o {grafts_limits} --save {name}")
+      == refusal("the map wasn't saved: \"{name}\": it already exists")
+    expect scenarios.read_file("o/map.csv") == grafts_map
+  })
+}
+
+test "a map that can't be written exits with 3, and leaves nothing" with scenarios {
+  (name, free_bytes) = each(("new.csv", 100), ("nowhere/new.csv", 1_000_000))
+  with_grafts(grafts_map, () => {
+    scenarios.main_host().edit_disk(disk => { disk.free_bytes = free_bytes })
+    planned = run_command("plan o --save {name}")
+    expect planned.exit_code == 3 and planned.stdout == ""
+    scenarios.main_host()
+      .edit_disk(disk => { expect disk.files.keys().all(path => path.starts_with("o/")) })
+  })
+}
+
+test "a map is saved whole or not at all, whatever fails" with scenarios {
+  with_grafts(grafts_map, () => {
+    scenarios.check_all_or_nothing("plan o {grafts_limits} --save new.csv")
+  })
+}
+
+test "of two plans that save to one name at once, only one does" with scenarios {
+  with_grafts(grafts_map, () => {
+    scenarios.check_concurrent(
+      "plan o --most 0 --save new.csv",
+      "plan o {grafts_limits} --save new.csv",
+    )
   })
 }

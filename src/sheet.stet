@@ -1,5 +1,5 @@
 // Reads a CSV file as people keep one: columns in any order and any case, spaces around cells, and
-// further columns and empty rows, which are ignored.
+// further columns and empty rows, which are ignored. It can also change cells in such a file.
 import csv
 import unicode
 
@@ -23,11 +23,7 @@ pub fn rows(file: Str, text: Str, columns: [Str]) -> List<Row> {
 // The library's named reader isn't used, since it refuses a repeated heading that nobody reads.
 fn read_rows(file: Str, text: Str, columns: [Str]) -> List<Row> {
   var reader = csv.reader(text, ',')
-  var headings = List<Text>()
-  if reader.next() {
-    headings = reader.row.map(cell => unicode.trim(cell).lower_ascii())
-  }
-
+  headings = read_headings(edit reader)
   var places = Map<Text, Size>()
   for column in columns {
     places[column] = headings.find_where(heading => heading == column) else {
@@ -53,6 +49,27 @@ fn read_rows(file: Str, text: Str, columns: [Str]) -> List<Row> {
   }
 
   found
+}
+
+fn read_headings(edit reader: csv.Reader) -> List<Text> {
+  if reader.next() { reader.row.map(cell => unicode.trim(cell).lower_ascii()) } else { [] }
+}
+
+// Returns the text with `value` in this column of the rows that begin on these lines, and all else
+// as it was written. `rows` has to have accepted the text, with this column.
+pub fn with_cells(text: Str, column: Str, lines: Set<Int>, value: Str) -> Text {
+  {
+    var reader = csv.reader(text, ','), changes = List<csv.Change>()
+    place = read_headings(edit reader).find_where(heading => heading == column)
+      else panic("the column was read before")
+    while reader.next() {
+      if lines.has(reader.line) { changes.push(:set(reader.row_number, place, value)) }
+    }
+
+    csv.with_changes(text, csv.Writer.for_programs(','), changes)
+  } catch _ {
+    panic("the text was read before")
+  }
 }
 
 pub fn Row.mistake(self, message: Str) -> Mistake { Mistake { file: @file, line: @line, message } }

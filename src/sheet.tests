@@ -26,3 +26,13 @@ test "a column that's read can't be there twice" {
     ..,
   }
 }
+
+test "changing cells leaves every other as it was written" {
+  before =
+    "\u{feff}\r\nnote, X ,note\r\n\"two\nlines\",a,=1\r\n\r\n,,\r\n é ,\" b \",\"\"\"\"\r\n007,c,"
+  after =
+    "\u{feff}\r\nnote, X ,note\r\n\"two\nlines\",a,=1\r\n\r\n,,\r\n é ,\"z\",\"\"\"\"\r\n007,z,"
+  lines = rows("f", before, ["x"]).map(row => row.line)
+  expect with_cells(before, "x", Set.of(lines[1..]), "z") == after
+  expect with_cells(before, "x", Set(), "z") == before
+}
