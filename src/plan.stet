@@ -7,7 +7,7 @@ import ./limits { Count, Limits, exceeds }
 import ./orchard { Orchard, TreeId }
 import ./pedigree { CloneId, Pedigree }
 import ./seed { Share }
-import ./stand { Stand }
+import ./stand { Change, Stand }
 
 // Why a tree can't be felled.
 pub type Bar = too_few_copies | needed_by(TreeId) | would_make_dominant(CloneId)
@@ -58,13 +58,20 @@ fn outcome(orchard: Orchard, edit kinships: Kinships, limits: Limits) -> Outcome
 // A tree's standing partners that are too close: how many, and their sum of weight times kinship.
 data Burden { pairs: Int = 0, sum: Fraction = Fraction.whole(0) }
 
-// `copies` counts each clone's standing trees, and `burdens` has an entry for each tree.
+// Why a tree was last barred, and the changes that felling it would make to the clones that have
+// been asked about since its surroundings last changed.
+data Memo { bar: Bar? = none, changes: Map<CloneId, Change> = Map() }
+
+// `copies` counts each clone's standing trees, and `burdens` and `memos` have an entry for each
+// tree. `suspect` is the last clone that any tree would have made dominant.
 type Planner {
   stand: Stand,
   limits: Limits,
   min_copies: Count,
   copies: List<Int>,
   burdens: List<Burden>,
+  memos: List<Memo>,
+  suspect: CloneId? = none,
 }
 
 fn Planner.new(
@@ -80,6 +87,7 @@ fn Planner.new(
     min_copies,
     copies: List.filled(clone_count, 0),
     burdens: List.filled(orchard.trees.size, Burden {}),
+    memos: List.filled(orchard.trees.size, Memo {}),
   }
 
   for id, tree in orchard.trees {
@@ -110,6 +118,11 @@ fn Planner.fell(edit self, id: TreeId, edit kinships: Kinships) {
     burden.sum = burden.sum.minus(load) else panic("a pair weighs the same on both its trees")
   }
 
+  for partner in @stand.partners(id) {
+    @memos[partner].changes.clear()
+    for other in @stand.partners(partner) { @memos[other].changes.clear() }
+  }
+
   @burdens[id] = Burden {}
   @copies[@stand.orchard.trees[id].clone] -= 1
   @stand.fell(id)
@@ -126,19 +139,52 @@ fn Planner.goes_before(self, a: TreeId, b: TreeId) -> Bool {
   @stand.orchard.trees[a].line < @stand.orchard.trees[b].line
 }
 
-fn Planner.next_to_fell(self, pedigree: Pedigree) -> TreeId? {
-  var best: TreeId? = none
+// Once a clone is at its limit, thousands of trees can be barred at every turn. Judging them all in
+// full would take hours, so a quick test passes over most. A tree only goes once `bar` allows it.
+fn Planner.next_to_fell(edit self, pedigree: Pedigree) -> TreeId? {
+  loop {
+    id = try @first_not_plainly_barred()
+    bar = @bar(id, pedigree) else return id
+    @memos[id].bar = bar
+    if bar is :would_make_dominant(clone) { @suspect = clone }
+  }
+}
+
+fn Planner.first_not_plainly_barred(edit self) -> TreeId? {
+  var first: TreeId? = none
   for id in 0..@burdens.size {
-    if not @is_candidate(id) or (best is some(other) and @goes_before(other, id)) { continue }
-    if @bar(id, pedigree) is none { best = id }
+    if not @is_candidate(id) or (first is some(other) and @goes_before(other, id)) { continue }
+    if not @is_plainly_barred(id) { first = id }
   }
 
-  best
+  first
 }
+
+// Tries only the likely reasons, so a tree that passes may still be barred.
+fn Planner.is_plainly_barred(edit self, id: TreeId) -> Bool {
+  if @has_too_few_copies(id) { return true }
+  match copy @memos[id].bar {
+    // Nobody gains a partner, so this lasts for as long as the tree that needs it stands.
+    some(:needed_by(other)) if not @stand.orchard.trees[other].is_marked => true
+    some(:would_make_dominant(clone)) if @would_make_dominant(id, clone) => true
+    else => @suspect is some(clone) and @would_make_dominant(id, clone)
+  }
+}
+
+fn Planner.would_make_dominant(edit self, id: TreeId, clone: CloneId) -> Bool {
+  change = @memos[id].changes.get_or_insert_by(clone, () => @stand.change_without(id, clone))
+  @becomes_dominant(clone, @stand.crop.share_after(clone, change))
+}
+
+fn Planner.becomes_dominant(self, clone: CloneId, after: Share) -> Bool {
+  exceeds(after, @limits.max_share) and not exceeds(@stand.crop.share(clone), @limits.max_share)
+}
+
+fn Planner.has_too_few_copies(self, id: TreeId) -> Bool { @copies_of(id) <= @min_copies }
 
 // Returns the first reason why the tree can't be felled, if there is one.
 fn Planner.bar(self, id: TreeId, pedigree: Pedigree) -> Bar? {
-  if @copies_of(id) <= @min_copies { return :too_few_copies }
+  if @has_too_few_copies(id) { return :too_few_copies }
 
   dependents = @stand.dependents(id, @limits.min_partners)
   if dependents.min_by(other => @stand.orchard.trees[other].line) is some(first) {
@@ -148,10 +194,7 @@ fn Planner.bar(self, id: TreeId, pedigree: Pedigree) -> Bar? {
   after = @stand.crop_without(id)
   var tipped = List<CloneId>()
   for clone in 0..pedigree.clones.size {
-    if exceeds(after.share(clone), @limits.max_share)
-        and not exceeds(@stand.crop.share(clone), @limits.max_share) {
-      tipped.push(clone)
-    }
+    if @becomes_dominant(clone, after.share(clone)) { tipped.push(clone) }
   }
 
   :would_make_dominant(try tipped.min_by(clone => pedigree.clones[clone].name[..]))

@@ -122,7 +122,6 @@ pub fn crop(orchard: Orchard, stage: Stage) -> Crop {
 
 // How many of a tree's seeds come from a source that has this much of its pollen.
 pub fn fathered(weight: Int, total: Int) -> Int {
-  if total == 0 { return 0 }
   seeds_per_tree.mul_div(weight, total, :down)
     else panic("a source has no more than all the pollen")
 }

@@ -16,6 +16,13 @@ pub fn Tally.share(self, clone: CloneId) -> Share {
   Share { part: @parentages[clone], whole: @total }
 }
 
+// What felling a tree would add to one clone's parentages, and to the total.
+pub data Change { parentages: Int = 0, total: Int = 0 }
+
+pub fn Tally.share_after(self, clone: CloneId, change: Change) -> Share {
+  Share { part: @parentages[clone] + change.parentages, whole: @total + change.total }
+}
+
 // The felled trees are those that are marked in `orchard`.
 pub type Stand { pub readonly orchard: Orchard, supplies: List<Supply>, pub readonly crop: Tally }
 
@@ -83,6 +90,30 @@ fn Tally.lose_tree(edit self, mother: CloneId, supply: Supply) {
   @total -= 2 * seeds_per_tree
   @parentages[mother] -= seeds_per_tree
   for father, weight in supply.by_clone { @parentages[father] -= fathered(weight, supply.total) }
+}
+
+// What `crop_without` would do to one clone, for much less work. It only depends on the pollen of
+// this tree and its partners.
+pub fn Stand.change_without(self, felled: TreeId, clone: CloneId) -> Change {
+  is_source = @orchard.trees[felled].clone == clone
+  var change = Change {}
+  for id in @partners(felled) {
+    (weight, total) = (@supplies[id].from(clone), @supplies[id].total)
+    lost = @orchard.weight(id, felled).units
+    is_mother = @orchard.trees[id].clone == clone
+    change.count(-1, is_mother, weight, total)
+    change.count(1, is_mother, if is_source { weight - lost } else { weight }, total - lost)
+  }
+
+  change.count(-1, is_source, @supplies[felled].from(clone), @supplies[felled].total)
+  change
+}
+
+// Adds or takes away the seeds of a tree that gets `weight` of its `total` pollen from the clone.
+fn Change.count(edit self, sign: Int, is_mother: Bool, weight: Int, total: Int) {
+  if total == 0 { return }
+  @parentages += sign * (fathered(weight, total) + if is_mother { seeds_per_tree } else { 0 })
+  @total += sign * 2 * seeds_per_tree
 }
 
 pub fn Stand.fell(edit self, felled: TreeId) {

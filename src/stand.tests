@@ -30,3 +30,12 @@ test "a tree's dependents are those that would drop below the limit, or further 
 
   expect Stand(orchard, pedigree.clones.size).dependents(felled, world.min_partners) == expected
 }
+
+test "the change to one clone is the same as in the whole crop" (world: World, felled: Place) {
+  (pedigree, orchard) = read_world(world)
+  stand = Stand(orchard, pedigree.clones.size)
+  for clone in 0..pedigree.clones.size {
+    expect stand.crop.share_after(clone, stand.change_without(felled, clone))
+      == stand.crop_without(felled).share(clone)
+  }
+}

@@ -1,0 +1,50 @@
+#!/bin/sh
+# Plans for 10,000 trees, 5 m apart, where pollen reaches 30 m, and checks the maps that are saved.
+set -eu
+
+# Makes an orchard. About `percent` of its trees are copies of the unrelated clone G, and the rest
+# are drawn from `clones` full siblings. With 10,000 of those, each tree is a seedling.
+plant() {
+  folder=$1 percent=$2 clones=$3
+  mkdir "$folder"
+  printf 'up_to,weight\n7.5,1\n15,0.333333\n30,0.1\n' > "$folder/weights.csv"
+  awk -v n="$clones" 'BEGIN {
+    print "clone,mother,father\nP,,\nQ,,\nG,,"; for (c = 0; c < n; c++) print "C" c ",P,Q"
+  }' > "$folder/pedigree.csv"
+  awk -F, 'NR == 1 { print "clone,start,end" } NR > 1 { print $1 ",2026-05-01,2026-05-20" }' \
+    "$folder/pedigree.csv" > "$folder/flowering.csv"
+  awk -v n="$clones" -v percent="$percent" 'BEGIN {
+    print "tree,clone,x,y,status"
+    for (t = 0; t < 10000; t++) {
+      draw = (draw * 1237 + 12345) % 1000003
+      clone = draw % 100 < percent ? "G" : "C" (n == 10000 ? t : int(draw / 100) % n)
+      print "T" t "," clone "," 5 * (t % 100) "," 5 * int(t / 100) ",alive"
+    }
+  }' > "$folder/map.csv"
+}
+
+plan_and_check() {
+  folder=$1 min_copies=$2
+  shift 2
+  code=0
+  timeout 60 "$PROGRAM" plan "$folder" --min-copies "$min_copies" --save "$folder.csv" "$@" \
+    > planned || code=$?
+  [ "$code" = 1 ] || { echo "plan $folder: exit code $code, where 124 is too slow"; exit 1; }
+  proposed=$(grep -c ' clears ' planned || true)
+  [ "$proposed" -gt 1000 ] && [ "$proposed" = "$(grep -c ',remove$' "$folder.csv")" ] \
+    || { echo "plan $folder: $proposed removals are too few, or aren't those saved"; exit 1; }
+
+  mv "$folder.csv" "$folder/map.csv"
+  "$PROGRAM" check "$folder" "$@" > checked || [ $? = 1 ]
+  promised=$(sed -n '$s/ without further removals\(.*\) with them/ now\1 after the removals/p' planned)
+  [ "$(tail -1 checked)" = "$promised" ] || { tail -n 1 planned checked; exit 1; }
+  if grep 'would create' checked; then exit 1; fi
+}
+
+# Thousands of trees are needed as partners.
+plant grafts 0 25
+plan_and_check grafts 1 --min-partners 22
+
+# G is soon at its limit, and then most of the seedlings are barred at one turn in five.
+plant seedlings 19 10000
+plan_and_check seedlings 0
