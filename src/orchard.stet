@@ -44,6 +44,10 @@ pub fn Orchard.in_map_order(self) -> List<TreeId> {
 // The same orchard, with one more tree marked for removal.
 pub fn Orchard.marking(take self, id: TreeId) -> Orchard {
   require id < @trees.size
+  claim result.weighting == old @weighting and result.trees.size == old @trees.size
+  claim every at, tree in old @trees {
+    result.trees[at] == Tree { ..tree, is_marked: tree.is_marked or at == id }
+  }
 
   @trees[id].is_marked = true
   self

@@ -1,4 +1,6 @@
 // Estimates where each tree's pollen comes from.
+part proofs/pollen
+
 import ./orchard { Orchard, Stage, TreeId, search_is_exact }
 import ./pedigree { CloneId }
 import ./weighting { Amount }
@@ -11,7 +13,7 @@ pub spec fn is_copy(orchard: Orchard, id: Int, clone: Int) -> Bool {
 }
 
 // The weight that the weighting gives to the distance between two trees, in millionths.
-spec fn millionths(orchard: Orchard, a: Int, b: Int) -> Int {
+pub spec fn millionths(orchard: Orchard, a: Int, b: Int) -> Int {
   if 0 <= a < orchard.trees.size and 0 <= b < orchard.trees.size {
     orchard.weighting.between(orchard.trees[a].position, orchard.trees[b].position).units
   } else {

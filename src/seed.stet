@@ -5,9 +5,12 @@
 part proofs/seed
 
 import ./fraction { Ratio }
-import ./orchard { Orchard, Stage }
+import ./orchard { Orchard, Stage, TreeId, partners_are_mutual }
 import ./pedigree { CloneId }
-import ./pollen { all_pollen, is_copy, pollen_from }
+import ./pollen {
+  all_pollen, is_copy, marking_takes_its_pollen, marking_takes_one_partner, pollen_at_stake,
+  pollen_from,
+}
 
 // Each father gets a whole number of seeds, rounded down. So a clone's share is never overstated,
 // and is short by less than a billionth.
@@ -122,6 +125,8 @@ pub fn crop(orchard: Orchard, stage: Stage) -> Crop {
 
 // How many of a tree's seeds come from a source that has this much of its pollen.
 pub fn fathered(weight: Int, total: Int) -> Int {
+  claim if total > 0 and weight >= 0 { result == seeds_per_tree * weight / total }
+
   seeds_per_tree.mul_div(weight, total, :down)
     else panic("a source has no more than all the pollen")
 }

@@ -1,16 +1,38 @@
 // The trees that are left as more and more are felled. Felling one only changes its partners'
 // pollen, so what `check` would work out for the whole orchard is kept, and mended just there.
-import ./orchard { Orchard, TreeId }
+import ./orchard { Orchard, TreeId, partners_are_mutual, search_is_exact }
 import ./pedigree { CloneId }
-import ./pollen
-import ./seed { Share, fathered, seeds_per_tree }
+import ./pollen {
+  all_pollen, is_copy, marking_may_take_a_clone, marking_takes_its_pollen,
+  marking_takes_one_partner, partner_count, pollen_at_stake, pollen_from,
+}
+import ./seed {
+  Share, bearers_lost, estimated_share, fathered, marking_changes_nearby_crops, parentages_by,
+  parentages_gained, seeds_per_tree,
+}
 
 // The pollen that a tree gets from its standing partners. The weights are in millionths, and
 // `other_clones` is its number of partners as `check` counts them.
 data Supply { partners: List<TreeId>, by_clone: Map<CloneId, Int>, total: Int, other_clones: Int }
 
+spec fn Supply.is_that_of(self, orchard: Orchard, id: Int) -> Bool {
+  @partners == orchard.true_partners(id, :after_removals)
+    and @total == all_pollen(orchard, id, :after_removals)
+    and @other_clones == partner_count(orchard, id, :after_removals)
+    and every clone: CloneId {
+      @from(clone) == pollen_from(orchard, id, clone, :after_removals)
+    }
+}
+
 // The seed crop, counted as `seed.crop` counts it. It's a list, since it's often copied.
 pub data Tally { parentages: List<Int>, total: Int }
+
+pub spec fn Tally.is_that_of(self, orchard: Orchard) -> Bool {
+  @total == estimated_share(orchard, 0, :after_removals).bottom
+    and every clone in 0..@parentages.size {
+      @parentages[clone] == estimated_share(orchard, clone, :after_removals).top
+    }
+}
 
 pub fn Tally.share(self, clone: CloneId) -> Share {
   Share { part: @parentages[clone], whole: @total }
@@ -25,21 +47,38 @@ pub fn Tally.share_after(self, clone: CloneId, change: Change) -> Share {
 
 // The felled trees are those that are marked in `orchard`.
 pub type Stand { pub readonly orchard: Orchard, supplies: List<Supply>, pub readonly crop: Tally }
+  claim @supplies.size == @orchard.trees.size
+  claim every id, supply in @supplies { supply.is_that_of(@orchard, id) }
+  claim @crop.is_that_of(@orchard)
 
 pub fn Stand.new(take orchard: Orchard, clone_count: Size) -> Stand {
+  claim result.orchard == old orchard and result.crop.parentages.size == clone_count
+
   supplies = List.filled_by(orchard.trees.size, id => supply_of(orchard, id))
   crop = seed.crop(orchard, :after_removals)
   parentages = List.filled_by(clone_count, clone => crop.share(clone).part)
+  prove crop.ratio(0).bottom == crop.total
   Stand { orchard, supplies, crop: Tally { parentages, total: crop.total } }
 }
 
 fn supply_of(orchard: Orchard, id: TreeId) -> Supply {
+  claim result.is_that_of(orchard, id)
+
   sources = pollen.sources(orchard, id, :after_removals)
   var by_clone = Map<CloneId, Int>()
-  for clone, source in sources { by_clone[clone] = source.weight.units }
+  for clone, source in sources {
+    invariant every each: CloneId {
+      (by_clone.get(each) else 0)
+        == if _rest.has(each) { 0 } else { sources.get(each)?.weight.units else 0 }
+    }
 
+    by_clone[clone] = source.weight.units
+  }
+
+  partners = orchard.partners(id, :after_removals)
+  proof search_is_exact(orchard, id, :after_removals, partners)
   Supply {
-    partners: orchard.partners(id, :after_removals),
+    partners,
     by_clone,
     total: pollen.total_weight(sources).units,
     other_clones: pollen.partner_clones(orchard, id, :after_removals).size,
@@ -50,35 +89,129 @@ fn Supply.from(self, clone: CloneId) -> Int { @by_clone.get(clone) else 0 }
 
 pub fn Stand.partners(self, id: TreeId) -> [TreeId] { @supplies[id].partners }
 
-// Whether `id` would count one partner fewer without `felled`, which is one of its partners.
-fn Stand.would_lose_clone(self, id: TreeId, felled: TreeId) -> Bool {
-  clone = @orchard.trees[felled].clone
-  clone != @orchard.trees[id].clone
-    and @supplies[id].from(clone) == @orchard.weight(id, felled).units
+// Whether the tree `id`, whose supply this is, would count one partner fewer without `felled`,
+// which is one of its partners.
+fn Supply.would_lose_clone(self, orchard: Orchard, id: TreeId, felled: TreeId) -> Bool {
+  clone = orchard.trees[felled].clone
+  clone != orchard.trees[id].clone and @from(clone) == orchard.weight(id, felled).units
 }
 
-// The trees that would have fewer partners without this one, and fewer than `min_partners`.
+// Without `felled`, the tree `id` would have fewer partners, and fewer than `min_partners`.
+pub spec fn depends_on(orchard: Orchard, id: TreeId, felled: TreeId, min_partners: Int) -> Bool {
+  id != felled
+    and felled < orchard.trees.size
+    and partner_count(orchard.marking(felled), id, :after_removals)
+      < min(partner_count(orchard, id, :after_removals), min_partners)
+}
+
 pub fn Stand.dependents(self, felled: TreeId, min_partners: Int) -> List<TreeId> {
-  @partners(felled)
-    .filter(id => @supplies[id].other_clones <= min_partners and @would_lose_clone(id, felled))
+  require felled < @orchard.trees.size
+  claim every id in 0..@orchard.trees.size {
+    result.has(id) == depends_on(@orchard, id, felled, min_partners)
+  }
+
+  partners = @partners(felled)
+  prove every id in 0..@orchard.trees.size {
+    depends_on(@orchard, id, felled, min_partners)
+      == (partners.has(id)
+        and @supplies[id].other_clones <= min_partners
+        and @supplies[id].would_lose_clone(@orchard, id, felled))
+  } by {
+    if id != felled { marking_may_take_a_clone(@orchard, felled, id) }
+    partners_are_mutual(@orchard, id, felled, :after_removals)
+    if partners.has(id) { pollen_is_at_stake(@orchard, felled, id) }
+  }
+
+  partners.filter(
+    id => @supplies[id].other_clones <= min_partners
+      and @supplies[id].would_lose_clone(@orchard, id, felled)
+  )
 }
 
 pub fn Stand.crop_without(self, felled: TreeId) -> Tally {
+  require felled < @orchard.trees.size
+  claim result.is_that_of(@orchard.marking(felled))
+  claim result.parentages.size == @crop.parentages.size
+
   var crop = @crop
   clone = @orchard.trees[felled].clone
-  for id in @partners(felled) {
+  partners = @partners(felled)
+  for at, id in partners {
+    invariant crop.parentages.size == @crop.parentages.size
+    invariant crop.total
+      == @crop.total
+        + 2 * seeds_per_tree * partners[..at].sum(each => -bearers_lost(@orchard, felled, each))
+    invariant every parent in 0..crop.parentages.size {
+      crop.parentages[parent]
+        == @crop.parentages[parent]
+          + partners[..at].sum(each => parentages_gained(@orchard, felled, each, parent))
+    }
+
     lost = @orchard.weight(id, felled).units
+    proof pollen_is_at_stake(@orchard, felled, id)
     crop.lose_pollen(@orchard.trees[id].clone, @supplies[id], clone, lost)
   }
 
   crop.lose_tree(clone, @supplies[felled])
+  proof marking_changes_nearby_crops(@orchard, felled, 0)
+  prove every parent in 0..crop.parentages.size {
+    crop.parentages[parent]
+      == estimated_share(@orchard.marking(felled), parent, :after_removals).top
+  } by {
+    marking_changes_nearby_crops(@orchard, felled, parent)
+  }
+
   crop
+}
+
+proof fn pollen_is_at_stake(orchard: Orchard, felled: TreeId, id: TreeId) {
+  require felled < orchard.trees.size, id < orchard.trees.size
+  require orchard.are_partners(felled, id, :after_removals)
+  claim 0 < pollen_at_stake(orchard, id, felled) == orchard.weight(id, felled).units
+  claim pollen_at_stake(orchard, id, felled)
+    <= pollen_from(orchard, id, orchard.trees[felled].clone, :after_removals)
+
+  partners_are_mutual(orchard, id, felled, :after_removals)
+  marking_takes_its_pollen(orchard, felled, id, orchard.trees[felled].clone)
+}
+
+spec fn Supply.is_in_range(self) -> Bool {
+  every clone: CloneId { 0 <= @from(clone) <= @total }
 }
 
 // A tree of the clone `mother` loses some of its supply, which came from the clone `source`.
 fn Tally.lose_pollen(edit self, mother: CloneId, supply: Supply, source: CloneId, lost: Int) {
+  proved require supply.is_in_range() and 0 < lost <= supply.from(source)
+  claim @parentages.size == old @parentages.size
+  claim @total == old @total - if lost == supply.total { 2 * seeds_per_tree } else { 0 }
+  claim every clone in 0..@parentages.size {
+    @parentages[clone]
+      == old @parentages[clone]
+        + parentages_by(
+          clone == mother,
+          supply.from(clone) - (if clone == source { lost } else { 0 }),
+          supply.total - lost,
+        )
+        - parentages_by(clone == mother, supply.from(clone), supply.total)
+  }
+
   if lost == supply.total { return @lose_tree(mother, supply) }
   for father, weight in supply.by_clone {
+    invariant @parentages.size == old @parentages.size
+    invariant every clone in 0..@parentages.size {
+      @parentages[clone]
+        == old @parentages[clone]
+          + if _rest.has(clone) {
+            0
+          } else {
+            parentages_by(
+              false,
+              supply.from(clone) - (if clone == source { lost } else { 0 }),
+              supply.total - lost,
+            ) - parentages_by(false, supply.from(clone), supply.total)
+          }
+    }
+
     left = if father == source { weight - lost } else { weight }
     @parentages[father] += fathered(left, supply.total - lost) - fathered(weight, supply.total)
   }
@@ -86,10 +219,30 @@ fn Tally.lose_pollen(edit self, mother: CloneId, supply: Supply, source: CloneId
 
 // A tree of the clone `mother` stops bearing seed.
 fn Tally.lose_tree(edit self, mother: CloneId, supply: Supply) {
+  proved require supply.is_in_range() and supply.total >= 0
+  claim @parentages.size == old @parentages.size
+  claim @total == old @total - if supply.total > 0 { 2 * seeds_per_tree } else { 0 }
+  claim every clone in 0..@parentages.size {
+    @parentages[clone]
+      == old @parentages[clone] - parentages_by(clone == mother, supply.from(clone), supply.total)
+  }
+
   if supply.total == 0 { return }
   @total -= 2 * seeds_per_tree
   @parentages[mother] -= seeds_per_tree
-  for father, weight in supply.by_clone { @parentages[father] -= fathered(weight, supply.total) }
+  for father, weight in supply.by_clone {
+    invariant @parentages.size == old @parentages.size
+    invariant every clone in 0..@parentages.size {
+      @parentages[clone]
+        == old @parentages[clone] - parentages_by(
+          clone == mother,
+          if _rest.has(clone) { 0 } else { supply.from(clone) },
+          supply.total,
+        )
+    }
+
+    @parentages[father] -= fathered(weight, supply.total)
+  }
 }
 
 // What `crop_without` would do to one clone, for much less work. It only depends on the pollen of
@@ -117,20 +270,82 @@ fn Change.count(edit self, sign: Int, is_mother: Bool, weight: Int, total: Int) 
 }
 
 pub fn Stand.fell(edit self, felled: TreeId) {
+  require felled < @orchard.trees.size
+  spec before = old @orchard
+  claim @orchard == before.marking(felled) and @crop.parentages.size == old @crop.parentages.size
+
   @crop = @crop_without(felled)
-  clone = @orchard.trees[felled].clone
-  for id in copy @partners(felled) {
-    if @would_lose_clone(id, felled) { @supplies[id].other_clones -= 1 }
-    @supplies[id].lose(felled, clone, @orchard.weight(id, felled).units)
+  partners = copy @supplies[felled].partners
+  for at, id in partners {
+    invariant @supplies.size == before.trees.size
+    invariant every other, supply in @supplies {
+      if partners[..at].has(other) {
+        supply.is_that_of(before.marking(felled), other)
+      } else {
+        supply.is_that_of(before, other)
+      }
+    }
+
+    @supplies[id].lose(@orchard, id, felled)
   }
 
+  prove every id in 0..@supplies.size {
+    partners.has(id) == before.are_partners(felled, id, :after_removals)
+  }
+
+  prove every id, supply in @supplies {
+    id == felled or supply.is_that_of(before.marking(felled), id)
+  } by {
+    if id != felled and not partners.has(id) { others_are_untouched(before, felled, id, supply) }
+  }
+
+  proof marking_takes_one_partner(before, felled, felled)
   @supplies[felled] = Supply { partners: [], by_clone: Map(), total: 0, other_clones: 0 }
   @orchard = @orchard.marking(felled)
 }
 
-fn Supply.lose(edit self, partner: TreeId, clone: CloneId, weight: Int) {
-  @partners.retain(id => id != partner)
-  @total -= weight
-  left = @from(clone) - weight
+proof fn others_are_untouched(orchard: Orchard, felled: TreeId, id: TreeId, supply: Supply) {
+  require felled < orchard.trees.size, id < orchard.trees.size, id != felled
+  require supply.is_that_of(orchard, id), not orchard.are_partners(felled, id, :after_removals)
+  claim supply.is_that_of(orchard.marking(felled), id)
+
+  partners_are_mutual(orchard, id, felled, :after_removals)
+  marking_takes_one_partner(orchard, felled, id)
+  marking_may_take_a_clone(orchard, felled, id)
+  marking_takes_its_pollen(orchard, felled, id, 0)
+  prove every clone: CloneId {
+    supply.from(clone) == pollen_from(orchard.marking(felled), id, clone, :after_removals)
+  } by {
+    marking_takes_its_pollen(orchard, felled, id, clone)
+  }
+}
+
+// The tree `id`, whose supply this is, loses its partner `felled`.
+fn Supply.lose(edit self, orchard: Orchard, id: TreeId, felled: TreeId) {
+  require felled < orchard.trees.size, id < orchard.trees.size
+  proved require @is_that_of(orchard, id) and orchard.are_partners(felled, id, :after_removals)
+  claim @is_that_of(orchard.marking(felled), id)
+
+  if @would_lose_clone(orchard, id, felled) { @other_clones -= 1 }
+  (clone, lost) = (orchard.trees[felled].clone, orchard.weight(id, felled).units)
+  @partners.retain(other => other != felled)
+  @total -= lost
+  left = @from(clone) - lost
   if left > 0 { @by_clone[clone] = left } else { _ = @by_clone.swap_remove(clone) }
+
+  proof pollen_is_at_stake(orchard, felled, id)
+  proof marking_takes_one_partner(orchard, felled, id)
+  proof filter_same(
+    orchard.true_partners(id, :after_removals),
+    other => other != felled,
+    other => id != felled and other != felled,
+  )
+  prove @partners == orchard.true_partners(id, :after_removals).filter(other => other != felled)
+  proof marking_may_take_a_clone(orchard, felled, id)
+  proof marking_takes_its_pollen(orchard, felled, id, clone)
+  prove every each: CloneId {
+    @from(each) == pollen_from(orchard.marking(felled), id, each, :after_removals)
+  } by {
+    marking_takes_its_pollen(orchard, felled, id, each)
+  }
 }
