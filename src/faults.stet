@@ -63,6 +63,32 @@ pub spec fn is_sound_after_removals(orchard: Orchard, pedigree: Pedigree, limits
     }
 }
 
+// With the marked trees gone from both, every fault of `thinned` is a fault of `orchard` too.
+pub spec fn adds_no_fault(
+  orchard: Orchard,
+  thinned: Orchard,
+  pedigree: Pedigree,
+  limits: Limits,
+) -> Bool {
+  every a in 0..thinned.trees.size {
+    if is_isolated(thinned, limits.min_partners, a, :after_removals) {
+      is_isolated(orchard, limits.min_partners, a, :after_removals)
+    }
+  }
+    and every a in 0..thinned.trees.size {
+      every b in 0..thinned.trees.size {
+        if are_too_close(thinned, pedigree, limits.close, a, b, :after_removals) {
+          are_too_close(orchard, pedigree, limits.close, a, b, :after_removals)
+        }
+      }
+    }
+    and every clone in 0..pedigree.clones.size {
+      if is_dominant(thinned, limits.max_share, clone, :after_removals) {
+        is_dominant(orchard, limits.max_share, clone, :after_removals)
+      }
+    }
+}
+
 spec fn Effect.is_there(self, stage: Stage) -> Bool {
   match stage {
     :now => self is not :created
@@ -348,7 +374,7 @@ fn isolated_trees(orchard: Orchard, min_partners: Int) -> List<Isolated> {
 // A clone that supplies too much of the seed.
 pub data Dominant { clone: CloneId, share_now: Share, share_after: Share, effect: Effect }
 
-spec fn is_dominant(orchard: Orchard, limit: Percent, clone: Int, stage: Stage) -> Bool {
+pub spec fn is_dominant(orchard: Orchard, limit: Percent, clone: Int, stage: Stage) -> Bool {
   is_over(estimated_share(orchard, clone, stage), limit)
 }
 

@@ -92,6 +92,24 @@ fn check(folder: Path, limits: Limits) -> u8 {
 }
 
 fn show_plan(folder: Path, limits: Limits, options: PlanOptions) -> u8 {
+  // The plan is for the orchard that was read, under the options that were given.
+  claim before plan.propose(planned, _, used, min_copies, most) {
+    last read_orchard_and_map returned loaded
+      and planned == loaded.0
+      and used == limits
+      and min_copies == options.min_copies
+      and most == options.most
+  }
+
+  // The exit code is 0 if that plan leaves no fault, or else 1.
+  claim if succeeds {
+    last plan.propose returned made and result == if made.after.faults > 0 { 1 } else { 0 }
+  }
+
+  // Nothing is saved unless it was asked for, and then there's no report until it has been.
+  claim if options.save is none { io.save_new never called }
+  claim before print(_) { options.save is none or io.save_new returned _ }
+
   var kinships = Kinships(read_pedigree(folder))
   (orchard, map) = read_orchard_and_map(folder, kinships.pedigree)
   if options.save is some(file) { refuse_if_taken(file.path()) }

@@ -1,5 +1,5 @@
 // Proposes which trees to fell, one at a time, to part the close relatives.
-import ./faults
+import ./faults { adds_no_fault, is_dominant, true_count }
 import ./fraction { Fraction }
 import ./inbreeding
 import ./kinship { Kinships }
@@ -7,7 +7,7 @@ import ./limits { Count, Limits, exceeds }
 import ./orchard { Orchard, TreeId }
 import ./pedigree { CloneId, Pedigree }
 import ./seed { Share }
-import ./stand { Change, Stand }
+import ./stand { Change, Stand, depends_on }
 
 // Why a tree can't be felled.
 pub type Bar = too_few_copies | needed_by(TreeId) | would_make_dominant(CloneId)
@@ -22,6 +22,13 @@ pub data Outcome { faults: Int, inbreeding: Share }
 // `before` is the outcome without these removals, and `after` is with them.
 pub data Plan { removals: List<Removal>, must_stay: List<Barred>, before: Outcome, after: Outcome }
 
+// The orchard with these trees marked too.
+pub spec fn thinned(orchard: Orchard, removals: [Removal]) -> Orchard {
+  last = removals.last() else return orchard
+  earlier = thinned(orchard, removals[..removals.size - 1])
+  if last.tree < earlier.trees.size { earlier.marking(last.tree) } else { earlier }
+}
+
 pub fn propose(
   orchard: Orchard,
   edit kinships: Kinships,
@@ -29,9 +36,32 @@ pub fn propose(
   min_copies: Count,
   most: Count?,
 ) -> Plan {
+  spec pedigree = (old kinships).pedigree
+  claim identical(kinships.pedigree, pedigree)
+  claim if most is some(n) { result.removals.size <= n }
+
+  // The removals add no fault, even if only the first few are felled.
+  claim every few in 0..=result.removals.size {
+    adds_no_fault(orchard, thinned(orchard, result.removals[..few]), pedigree, limits)
+  }
+
+  // The faults are counted as `check` counts them.
+  claim result.before.faults == true_count(orchard, pedigree, limits, :after_removals)
+  claim result.after.faults
+    == true_count(thinned(orchard, result.removals), pedigree, limits, :after_removals)
+
   var planner = Planner(orchard, edit kinships, limits, min_copies)
   var removals = List<Removal>()
   while removals.size != most {
+    invariant identical(kinships.pedigree, pedigree) and planner.limits == limits
+    invariant planner.stand.crop.parentages.size == pedigree.clones.size
+    invariant if most is some(n) { removals.size <= n }
+    invariant planner.stand.orchard == thinned(orchard, removals)
+    invariant adds_no_fault(orchard, planner.stand.orchard, pedigree, limits)
+    invariant every few in 0..=removals.size {
+      adds_no_fault(orchard, thinned(orchard, removals[..few]), pedigree, limits)
+    }
+
     tree = planner.next_to_fell(kinships.pedigree) else break
     removals.push(Removal { tree, pairs: planner.burdens[tree].pairs })
     planner.fell(tree, edit kinships)
@@ -49,6 +79,9 @@ pub fn propose(
 }
 
 fn outcome(orchard: Orchard, edit kinships: Kinships, limits: Limits) -> Outcome {
+  claim identical(kinships.pedigree, (old kinships).pedigree)
+  claim result.faults == true_count(orchard, kinships.pedigree, limits, :after_removals)
+
   Outcome {
     faults: faults.find(orchard, edit kinships, limits).count_at(:after_removals),
     inbreeding: inbreeding.of_seed(orchard, edit kinships),
@@ -80,6 +113,10 @@ fn Planner.new(
   limits: Limits,
   min_copies: Count,
 ) -> Planner {
+  claim identical(kinships.pedigree, (old kinships).pedigree)
+  claim result.stand.orchard == orchard and result.limits == limits
+  claim result.stand.crop.parentages.size == kinships.pedigree.clones.size
+
   clone_count = kinships.pedigree.clones.size
   var planner = Planner {
     stand: Stand(orchard, clone_count),
@@ -103,6 +140,8 @@ fn Planner.new(
 
 // Each standing partner that's too close, with its weight times its kinship.
 fn Planner.close_partners(self, id: TreeId, edit kinships: Kinships) -> List<(TreeId, Fraction)> {
+  claim identical(kinships.pedigree, (old kinships).pedigree)
+
   orchard = @stand.orchard
   @stand.partners(id).filter_map(other => {
     kinship = kinships.between(orchard.trees[id].clone, orchard.trees[other].clone)
@@ -112,6 +151,11 @@ fn Planner.close_partners(self, id: TreeId, edit kinships: Kinships) -> List<(Tr
 }
 
 fn Planner.fell(edit self, id: TreeId, edit kinships: Kinships) {
+  require id < @stand.orchard.trees.size
+  claim identical(kinships.pedigree, (old kinships).pedigree)
+  claim @stand.orchard == (old @stand.orchard).marking(id) and @limits == old @limits
+  claim @stand.crop.parentages.size == old @stand.crop.parentages.size
+
   for (other, load) in @close_partners(id, edit kinships) {
     edit burden = @burdens[other]
     burden.pairs -= 1
@@ -142,6 +186,13 @@ fn Planner.goes_before(self, a: TreeId, b: TreeId) -> Bool {
 // Once a clone is at its limit, thousands of trees can be barred at every turn. Judging them all in
 // full would take hours, so a quick test passes over most. A tree only goes once `bar` allows it.
 fn Planner.next_to_fell(edit self, pedigree: Pedigree) -> TreeId? {
+  require @stand.crop.parentages.size == pedigree.clones.size
+  claim identical(@stand, old @stand) and @limits == old @limits
+  claim if result is some(id) {
+    id < @stand.orchard.trees.size
+      and adds_no_fault(@stand.orchard, @stand.orchard.marking(id), pedigree, @limits)
+  }
+
   loop {
     id = try @first_not_plainly_barred()
     bar = @bar(id, pedigree) else return id
@@ -182,8 +233,23 @@ fn Planner.becomes_dominant(self, clone: CloneId, after: Share) -> Bool {
 
 fn Planner.has_too_few_copies(self, id: TreeId) -> Bool { @copies_of(id) <= @min_copies }
 
+// Felling the tree would make the clone dominant, and it isn't yet.
+spec fn tips(orchard: Orchard, id: TreeId, clone: Int, limits: Limits) -> Bool {
+  id < orchard.trees.size
+    and is_dominant(orchard.marking(id), limits.max_share, clone, :after_removals)
+    and not is_dominant(orchard, limits.max_share, clone, :after_removals)
+}
+
 // Returns the first reason why the tree can't be felled, if there is one.
 fn Planner.bar(self, id: TreeId, pedigree: Pedigree) -> Bar? {
+  require id < @stand.orchard.trees.size, @stand.crop.parentages.size == pedigree.clones.size
+  spec before = @stand.orchard
+  claim if result is none { adds_no_fault(before, before.marking(id), pedigree, @limits) }
+
+  // No tree is said to be needed, and no clone to become dominant, unless it's so.
+  claim if result is some(:needed_by(other)) { depends_on(before, other, id, @limits.min_partners) }
+  claim if result is some(:would_make_dominant(clone)) { tips(before, id, clone, @limits) }
+
   if @has_too_few_copies(id) { return :too_few_copies }
 
   dependents = @stand.dependents(id, @limits.min_partners)
@@ -194,6 +260,11 @@ fn Planner.bar(self, id: TreeId, pedigree: Pedigree) -> Bar? {
   after = @stand.crop_without(id)
   var tipped = List<CloneId>()
   for clone in 0..pedigree.clones.size {
+    invariant every each in tipped { tips(before, id, each, @limits) }
+    invariant every each in 0..clone {
+      if tips(before, id, each, @limits) { not tipped.is_empty() }
+    }
+
     if @becomes_dominant(clone, after.share(clone)) { tipped.push(clone) }
   }
 

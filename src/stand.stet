@@ -106,6 +106,7 @@ pub spec fn depends_on(orchard: Orchard, id: TreeId, felled: TreeId, min_partner
 
 pub fn Stand.dependents(self, felled: TreeId, min_partners: Int) -> List<TreeId> {
   require felled < @orchard.trees.size
+  claim every id in result { id < @orchard.trees.size }
   claim every id in 0..@orchard.trees.size {
     result.has(id) == depends_on(@orchard, id, felled, min_partners)
   }
