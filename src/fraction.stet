@@ -25,22 +25,37 @@ pub fn Fraction.whole(n: u64) -> Fraction {
 }
 
 pub fn Fraction.times(self, factor: u64) -> Fraction {
+  claim result.equals(Ratio { top: @ratio().top * factor, bottom: @ratio().bottom })
+
   in_lowest_terms(@numerator.mul(Nat.from_u64(factor)), @exponent)
 }
 
+// The two numbers' sum, or their difference if `sign` is -1.
+spec fn combined(a: Ratio, sign: Int, b: Ratio) -> Ratio {
+  Ratio { top: a.top * b.bottom + sign * b.top * a.bottom, bottom: a.bottom * b.bottom }
+}
+
 pub fn Fraction.plus(self, other: Fraction) -> Fraction {
+  claim result.equals(combined(@ratio(), 1, other.ratio()))
+
   common = max(@exponent, other.exponent)
   in_lowest_terms(@numerator_over(common).add(other.numerator_over(common)), common)
 }
 
 // Returns none if `other` is the greater.
 pub fn Fraction.minus(self, other: Fraction) -> Fraction? {
+  spec difference = combined(@ratio(), -1, other.ratio())
+  claim if result is some(left) { left.equals(difference) } else { difference.top < 0 }
+
   common = max(@exponent, other.exponent)
   in_lowest_terms(try @numerator_over(common).checked_sub(other.numerator_over(common)), common)
 }
 
 // Returns -1, 0 or 1 if this number is less than, equal to or greater than `other`.
 pub fn Fraction.compare(self, other: Fraction) -> Int {
+  spec difference = combined(@ratio(), -1, other.ratio())
+  claim (result > 0) == (difference.top > 0) and (result < 0) == (difference.top < 0)
+
   common = max(@exponent, other.exponent)
   @numerator_over(common).compare(other.numerator_over(common))
 }
@@ -48,7 +63,9 @@ pub fn Fraction.compare(self, other: Fraction) -> Int {
 // The numerator that this number has if its denominator is `2^exponent`.
 fn Fraction.numerator_over(self, exponent: Size) -> Nat {
   require exponent >= @exponent
+  claim result.value() * power(2, @exponent) == @numerator.value() * power(2, exponent)
 
+  proof exponents_add(@exponent, exponent - @exponent)
   @numerator.shl(exponent - @exponent)
 }
 
