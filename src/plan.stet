@@ -53,14 +53,8 @@ pub fn propose(
   var planner = Planner(orchard, edit kinships, limits, min_copies)
   var removals = List<Removal>()
   while removals.size != most {
-    invariant identical(kinships.pedigree, pedigree) and planner.limits == limits
-    invariant planner.stand.crop.parentages.size == pedigree.clones.size
-    invariant if most is some(n) { removals.size <= n }
     invariant planner.stand.orchard == thinned(orchard, removals)
     invariant adds_no_fault(orchard, planner.stand.orchard, pedigree, limits)
-    invariant every few in 0..=removals.size {
-      adds_no_fault(orchard, thinned(orchard, removals[..few]), pedigree, limits)
-    }
 
     tree = planner.next_to_fell(kinships.pedigree) else break
     removals.push(Removal { tree, pairs: planner.burdens[tree].pairs })

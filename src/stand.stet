@@ -1,5 +1,7 @@
 // The trees that are left as more and more are felled. Felling one only changes its partners'
 // pollen, so what `check` would work out for the whole orchard is kept, and mended just there.
+part proofs/stand
+
 import ./orchard { Orchard, TreeId, partners_are_mutual, search_is_exact }
 import ./pedigree { CloneId }
 import ./pollen {
@@ -57,7 +59,6 @@ pub fn Stand.new(take orchard: Orchard, clone_count: Size) -> Stand {
   supplies = List.filled_by(orchard.trees.size, id => supply_of(orchard, id))
   crop = seed.crop(orchard, :after_removals)
   parentages = List.filled_by(clone_count, clone => crop.share(clone).part)
-  prove crop.ratio(0).bottom == crop.total
   Stand { orchard, supplies, crop: Tally { parentages, total: crop.total } }
 }
 
@@ -165,17 +166,6 @@ pub fn Stand.crop_without(self, felled: TreeId) -> Tally {
   crop
 }
 
-proof fn pollen_is_at_stake(orchard: Orchard, felled: TreeId, id: TreeId) {
-  require felled < orchard.trees.size, id < orchard.trees.size
-  require orchard.are_partners(felled, id, :after_removals)
-  claim 0 < pollen_at_stake(orchard, id, felled) == orchard.weight(id, felled).units
-  claim pollen_at_stake(orchard, id, felled)
-    <= pollen_from(orchard, id, orchard.trees[felled].clone, :after_removals)
-
-  partners_are_mutual(orchard, id, felled, :after_removals)
-  marking_takes_its_pollen(orchard, felled, id, orchard.trees[felled].clone)
-}
-
 spec fn Supply.is_in_range(self) -> Bool {
   every clone: CloneId { 0 <= @from(clone) <= @total }
 }
@@ -198,7 +188,6 @@ fn Tally.lose_pollen(edit self, mother: CloneId, supply: Supply, source: CloneId
 
   if lost == supply.total { return @lose_tree(mother, supply) }
   for father, weight in supply.by_clone {
-    invariant @parentages.size == old @parentages.size
     invariant every clone in 0..@parentages.size {
       @parentages[clone]
         == old @parentages[clone]
@@ -232,7 +221,6 @@ fn Tally.lose_tree(edit self, mother: CloneId, supply: Supply) {
   @total -= 2 * seeds_per_tree
   @parentages[mother] -= seeds_per_tree
   for father, weight in supply.by_clone {
-    invariant @parentages.size == old @parentages.size
     invariant every clone in 0..@parentages.size {
       @parentages[clone]
         == old @parentages[clone] - parentages_by(
@@ -303,22 +291,6 @@ pub fn Stand.fell(edit self, felled: TreeId) {
   proof marking_takes_one_partner(before, felled, felled)
   @supplies[felled] = Supply { partners: [], by_clone: Map(), total: 0, other_clones: 0 }
   @orchard = @orchard.marking(felled)
-}
-
-proof fn others_are_untouched(orchard: Orchard, felled: TreeId, id: TreeId, supply: Supply) {
-  require felled < orchard.trees.size, id < orchard.trees.size, id != felled
-  require supply.is_that_of(orchard, id), not orchard.are_partners(felled, id, :after_removals)
-  claim supply.is_that_of(orchard.marking(felled), id)
-
-  partners_are_mutual(orchard, id, felled, :after_removals)
-  marking_takes_one_partner(orchard, felled, id)
-  marking_may_take_a_clone(orchard, felled, id)
-  marking_takes_its_pollen(orchard, felled, id, 0)
-  prove every clone: CloneId {
-    supply.from(clone) == pollen_from(orchard.marking(felled), id, clone, :after_removals)
-  } by {
-    marking_takes_its_pollen(orchard, felled, id, clone)
-  }
 }
 
 // The tree `id`, whose supply this is, loses its partner `felled`.

@@ -18,11 +18,6 @@ pub proof fn marking_takes_one_partner(before: Orchard, felled: TreeId, id: Tree
     before.true_partners(id, :after_removals).filter(other => id != felled and other != felled)
   claim left == kept
 
-  prove every other in 0..before.trees.size {
-    before.marking(felled).are_partners(id, other, :after_removals)
-      == (before.are_partners(id, other, :after_removals) and id != felled and other != felled)
-  }
-
   prove every other in left { kept.has(other) }
   prove every other in kept { left.has(other) }
   same_members_sorted(left, kept, (a, b) => a < b)
@@ -55,7 +50,6 @@ pub proof fn marking_takes_its_pollen(before: Orchard, felled: TreeId, id: TreeI
       and is_copy(after, other, clone) == is_copy(before, other, clone)
   }
 
-  sum_same(left, other => millionths(after, id, other), other => millionths(before, id, other))
   sum_same(
     left,
     other => if is_copy(after, other, clone) { millionths(after, id, other) } else { 0 },

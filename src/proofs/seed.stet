@@ -113,12 +113,9 @@ proof fn marking_changes_one_crop(before: Orchard, felled: TreeId, id: TreeId, c
       == bears(before, id) + if is_near { -bearers_lost(before, felled, id) } else { 0 }
   }
 
-  marking_takes_one_partner(before, felled, id)
   if id == felled { return }
   partners_are_mutual(before, felled, id, :after_removals)
   marking_takes_its_pollen(before, felled, id, clone)
-  prove is_copy(after, id, clone) == is_copy(before, id, clone)
-  prove if not is_near { pollen_at_stake(before, id, felled) == 0 }
 }
 
 spec fn is_partner(orchard: Orchard, id: Int, other: Int) -> Bool {
