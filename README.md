@@ -2,7 +2,8 @@
 
 `relatives` checks a seed orchard's planting map against its pedigree. It reports close relatives
 that can pollinate each other, trees with too few partners, and parents likely to dominate the
-seed, and shows which of those faults the planned removals would create.
+seed, and shows which of those faults the planned removals would create. It can also propose which
+trees to fell.
 
 Build it with `stet build -o relatives`, and try it on the orchard in example/:
 
@@ -48,6 +49,43 @@ Build it with `stet build -o relatives`, and try it on the orchard in example/:
 `check` exits with 1 if there would be faults after the removals, and with 0 if not. Any command
 exits with 2 for a mistake in a file or an option, and with 3 if its output couldn't be written.
 
+## Proposing which trees to fell
+`plan` starts with the marked trees gone, and proposes more, one at a time. For an orchard of your own:
+
+    $ ./relatives plan orchard --min-partners 2 --max-share 30 --save new-map.csv
+    12 trees: 1 dead, 1 marked for removal.
+    Limits: kinship under 1/8, at least 2 partners, at most 30% of the seed.
+
+    Further removals (2):
+      B3 (Brekke)  clears 4 pairs
+      C1 (Eide)    clears 1 pair
+
+    Close relatives that must stay (5):
+      A2 (Gran)    would make Brekke dominant
+      B2 (Gran)    needed by C3
+      C2 (Brekke)  needed by B1
+      C3 (Aspa)    too few copies
+      C4 (Brekke)  would make Gran dominant
+
+    Inbreeding of the seed: 14.17% without further removals, 7.50% with them.
+    11 faults without further removals, and 5 with them.
+
+At each turn it takes the tree with the greatest sum of weight times kinship over its partners that
+are too close. It passes over one whose felling would leave too few copies of its clone, cost a tree
+a partner that it needs, or make a clone dominant. So you can stop anywhere in the list, and have
+added no fault. **It doesn't promise the fewest removals.** NOTES.md has the exact rules.
+
+It takes the options of `check`, and these:
+
+| Option | Default | What it does |
+|-|-|-|
+| `--most` | no limit | proposes at most this many trees |
+| `--min-copies` | 1 | keeps this many standing trees of each clone. An orchard of seedlings needs 0 |
+| `--save` | | writes a new map to this file, with the proposed trees marked `remove` and every other cell as it was |
+
+`plan` exits with 1 if any fault would remain, and with 0 if not. It never replaces a file: if the
+name is taken it exits with 2, and if the map can't be written, with 3.
+
 ## The files
 An orchard is a folder of four CSV files, in UTF-8 with commas. The first row names the columns,
 and other columns are ignored. A *clone* is one genetic individual, with all its grafted copies.
@@ -67,7 +105,9 @@ equal crop, with half of the genes its own and half from that pollen.
 
 The time depends on how many trees are in range of each other. At a spacing of 5 m, 10,000 trees
 take under a second to check if pollen reaches 30 m, 2 seconds if it reaches 100 m, and some 20 if
-it reaches them all. 100,000 trees take about 5 seconds at 30 m.
+it reaches them all. 100,000 trees take about 5 seconds at 30 m. `plan` takes 2 to 7 seconds for
+10,000 trees at 30 m, and about 30 for 40,000. At 100 m, 10,000 trees take 25 seconds if they're of
+25 clones, and 90 if they're seedlings.
 
 ## What's proved
 These hold for the orchard as it was read, whenever the calculation finishes:
@@ -89,6 +129,13 @@ These hold for the orchard as it was read, whenever the calculation finishes:
   share is over the limit, and always is if it's over by a billionth or more.
 - Once `check` has printed its report, it returns the exit code 0 if no fault would be there after
   the removals, and 1 if any would. The report is made from the faults that were found.
+- The removals that `plan` chooses add no fault to those present after the marked removals, and nor
+  do the first few of them. There are no more of them than `--most`.
+- Its two counts of faults are those that `check` would find after the removals, without and with
+  the chosen trees marked. It returns the exit code 1 if the second is above 0, and otherwise 0.
+
+The program's only way of writing to a file is one that refuses a name that's taken. `plan` is proved
+to use it only with `--save`, and then to print no report unless it has succeeded.
 
 Of reading the files, this much is proved, taking the rows and cells as they were split:
 - Each row of the map gives one tree, with that row's name, clone and status. A living tree has its
@@ -101,9 +148,13 @@ Of reading the files, this much is proved, taking the rows and cells as they wer
 - Passing the files and options to the calculations, and the exit code out of the program.
 - The printed text: its wording and order, the percentages and distances, the removals that are
   named after "without", and all that `sources` and `kinship` do with the proved figures.
+- Which tree `plan` chooses at each turn and when it stops, `--min-copies`, the pairs that each tree
+  clears, the list of those that must stay, and the inbreeding of the seed.
+- That a saved map marks just the chosen trees, so that `check` on it agrees with `plan`, and that
+  it's written whole or not at all.
 - That the calculations finish, how fast and in how much memory.
 
-On generated orchards, the exit code and all that `check` and `sources` print are compared with a
-separate slow model, in src/model.tests. Kinship is compared with a count of every way that genes
-can be passed down. Overflow and indexes are checked at run time where they aren't proved, as is
-that every tree's clone is in the pedigree.
+On generated orchards, the exit code and all that `check`, `plan` and `sources` print or save are
+compared with a separate slow model, in src/model.tests. Kinship is compared with a count of every
+way that genes can be passed down. Overflow and indexes are checked at run time where they aren't
+proved, as is that every tree's clone is in the pedigree.
