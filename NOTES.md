@@ -1,7 +1,11 @@
 # Notes
 
 ## Open questions
-None.
+- **Should `--cull` fell a tree even if that adds a fault?** Its ticket asks for all the standing
+  trees of a culled clone, but felling one can isolate a neighbor or make another clone dominant.
+  Rule 7 forbids that, and the ticket doesn't lift it. So such a tree is passed over, and the report
+  says why. To fell it anyway, loosen the limits or mark it by hand.
+- **Should a culled tree that must stay make `plan` exit with 1?** It isn't a fault, so it doesn't.
 
 ## Rules that must always hold
 1. Kinship is exact, and is the same in both directions.
@@ -13,9 +17,10 @@ None.
    every such fault is shown. Dominance is judged by the estimated shares.
 6. A mistake in a file is refused, and never guessed at.
 7. The removals that `plan` proposes add no fault to those present after the marked removals, even
-   if only the first few are felled.
+   if only the first few are felled. That goes for culled trees too.
 8. `check` on a saved map finds as many faults after the removals as `plan` said.
 9. No existing file is ever changed.
+10. No tree is proposed twice, and none that's dead or already marked.
 
 ## Other rules
 - Flowering comes round every year, so only the months and days of two periods are compared. A
@@ -68,3 +73,16 @@ None.
   broken link. A missing folder isn't made, so that exits with 3.
 - The map is saved before the report is printed. So there's no report if it can't be saved, and if
   the report is lost, the whole map stays.
+
+## Rules of `plan --cull`
+- At each turn, the first standing tree in the map that's of a culled clone, and isn't barred, goes
+  ahead of all the candidates. It needn't have a close relative.
+- A culled tree is barred only by rule 7: if felling it would isolate a tree, or make a clone
+  dominant, that wasn't so after the marked removals. So `--min-copies` doesn't hold it back, and
+  nor does a tree that's isolated already.
+- One that's passed over is judged afresh at every turn, so it may go later, out of the map's order.
+- One that was passed over, and is still barred at the end, is listed under "Culled trees that must
+  stay". One whose turn never came, because of `--most`, isn't. Either is listed among the close
+  relatives that must stay, if it's a barred candidate.
+- A name is matched as `kinship` matches it, and one that isn't in the pedigree is refused. Only the
+  clone itself is culled, and not its offspring.
