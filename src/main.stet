@@ -93,7 +93,7 @@ fn check(folder: Path, limits: Limits) -> u8 {
 
 fn show_plan(folder: Path, limits: Limits, options: PlanOptions) -> u8 {
   // The plan is for the orchard that was read, under the options that were given.
-  claim before plan.propose(planned, _, used, min_copies, most) {
+  claim before plan.propose(planned, _, used, min_copies, most, _) {
     last read_orchard_and_map returned loaded
       and planned == loaded.0
       and used == limits
@@ -113,7 +113,7 @@ fn show_plan(folder: Path, limits: Limits, options: PlanOptions) -> u8 {
   var kinships = Kinships(read_pedigree(folder))
   (orchard, map) = read_orchard_and_map(folder, kinships.pedigree)
   if options.save is some(file) { refuse_if_taken(file.path()) }
-  proposed = plan.propose(orchard, edit kinships, limits, options.min_copies, options.most)
+  proposed = plan.propose(orchard, edit kinships, limits, options.min_copies, options.most, Set())
 
   // Saving comes first, since a refusal has to print no report.
   if options.save is some(file) {

@@ -1,6 +1,6 @@
 // These tests run the real main on a simulated machine.
 import server/scenarios { CommandResult, run_command, write_file }
-import ./model { Level, World }
+import ./model { Level, Request, World }
 
 const example_map: [u8] = embed "../example/map.csv"
 const example_pedigree: [u8] = embed "../example/pedigree.csv"
@@ -461,7 +461,7 @@ test "all that plan prints and saves, and the exit code, match the model" (
   min_copies: Level,
   most: Level?,
 ) with scenarios {
-  (stdout, after) = world.plan(most.map(n => Int(n)), min_copies)
+  (stdout, after) = world.plan(Request { most, min_copies, culls: [] })
   exit_code: u8 = if after.faults(true).is_empty() { 0 } else { 1 }
   options = "--min-copies {min_copies}{most.map(n => " --most {n}") else ""}"
   scenarios.run(main, autostart: false, () => {

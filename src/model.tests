@@ -276,26 +276,63 @@ fn World.bar(self, at: Int, min_copies: Int) -> Text? {
   none
 }
 
+// Why a culled tree can't be felled: it would leave a fault that isn't one of `at_first`.
+fn World.cull_bar(self, at: Int, at_first: [Text]) -> Text? {
+  added = @without(at).faults(true).filter(fault => not at_first.has(fault))
+  if places.first_where(other => added.has("isolated {tree_name(other)}")) is some(other) {
+    return "needed by {tree_name(other)}"
+  }
+
+  "would make C{try clones.first_where(clone => added.has("dominant C{clone}"))} dominant"
+}
+
+// The clones that are named by `--cull`, which may repeat.
+pub type Culls = List<Pick> where it.size <= 4
+
+// The options of `plan`.
+pub data Request { most: Level?, min_copies: Level, culls: Culls }
+
+// The places of the culled clones' standing trees.
+pub fn World.culled(self, request: Request) -> List<Int> {
+  places.filter(at => @stands(at, true) and request.culls.has(@plants[at].clone))
+}
+
+fn World.next_proposal(self, request: Request, at_first: [Text]) -> Int? {
+  culled = @culled(request)
+  if culled.first_where(at => @cull_bar(at, at_first) is none) is some(at) { return at }
+  @candidates()
+    .filter(at => not culled.has(at) and @bar(at, request.min_copies) is none)
+    .min_by(at => (-@weighted_kinship(at, @close_partners(at)), -@copies(at), at))
+}
+
 // The places of the trees that `plan` proposes, in order.
-pub fn World.proposals(self, most: Int?, min_copies: Int) -> List<Int> {
-  if most == 0 { return [] }
-  at = @candidates()
-      .filter(at => @bar(at, min_copies) is none)
-      .min_by(at => (-@weighted_kinship(at, @close_partners(at)), -@copies(at), at))
-    else return []
-  [at] + @without(at).proposals(most.map(n => n - 1), min_copies)
+pub fn World.proposals(self, request: Request) -> List<Int> {
+  var after = self, proposed = List<Int>()
+  while not (request.most is some(most) and proposed.size >= most) {
+    at = after.next_proposal(request, @faults(true)) else break
+    proposed.push(at)
+    after = after.without(at)
+  }
+
+  proposed
 }
 
 // What `plan` prints, and the orchard with its proposals marked.
-pub fn World.plan(self, most: Int?, min_copies: Int) -> (Text, World) {
+pub fn World.plan(self, request: Request) -> (Text, World) {
   var after = self, removals = List<List<Text>>(), kept = List<List<Text>>()
-  for at in @proposals(most, min_copies) {
+  for at in @proposals(request) {
     removals.push([@label(at), "clears {plural(after.close_partners(at).size, "pair")}"])
     after = after.without(at)
   }
 
   for at in after.candidates() {
-    if after.bar(at, min_copies) is some(reason) { kept.push([@label(at), reason]) }
+    bar = if @culled(request).has(at) {
+      after.cull_bar(at, @faults(true))
+    } else {
+      after.bar(at, request.min_copies)
+    }
+
+    if bar is some(reason) { kept.push([@label(at), reason]) }
   }
 
   var text = @first_lines()

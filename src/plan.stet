@@ -1,4 +1,4 @@
-// Proposes which trees to fell, one at a time, to part the close relatives.
+// Proposes which trees to fell, one at a time, to cull poor clones and part the close relatives.
 import ./faults { adds_no_fault, is_dominant, true_count }
 import ./fraction { Fraction }
 import ./inbreeding
@@ -7,7 +7,7 @@ import ./limits { Count, Limits, exceeds }
 import ./orchard { Orchard, TreeId }
 import ./pedigree { CloneId, Pedigree }
 import ./seed { Share }
-import ./stand { Change, Stand, depends_on }
+import ./stand { Change, Stand, Tally, depends_on }
 
 // Why a tree can't be felled.
 pub type Bar = too_few_copies | needed_by(TreeId) | would_make_dominant(CloneId)
@@ -35,6 +35,7 @@ pub fn propose(
   limits: Limits,
   min_copies: Count,
   most: Count?,
+  culled: Set<CloneId>,
 ) -> Plan {
   spec pedigree = (old kinships).pedigree
   claim identical(kinships.pedigree, pedigree)
@@ -50,7 +51,7 @@ pub fn propose(
   claim result.after.faults
     == true_count(thinned(orchard, result.removals), pedigree, limits, :after_removals)
 
-  var planner = Planner(orchard, edit kinships, limits, min_copies)
+  var planner = Planner(orchard, edit kinships, limits, min_copies, culled)
   var removals = List<Removal>()
   while removals.size != most {
     invariant planner.stand.orchard == thinned(orchard, removals)
@@ -89,12 +90,15 @@ data Burden { pairs: Int = 0, sum: Fraction = Fraction.whole(0) }
 // been asked about since its surroundings last changed.
 data Memo { bar: Bar? = none, changes: Map<CloneId, Change> = Map() }
 
-// `copies` counts each clone's standing trees, and `burdens` and `memos` have an entry for each
-// tree. `suspect` is the last clone that any tree would have made dominant.
+// `first_crop` is the crop before any tree was proposed. `copies` counts each clone's standing
+// trees, and `is_culled`, `burdens` and `memos` have an entry for each tree. `suspect` is the last
+// clone that any tree would have made dominant.
 type Planner {
   stand: Stand,
+  first_crop: Tally,
   limits: Limits,
   min_copies: Count,
+  is_culled: List<Bool>,
   copies: List<Int>,
   burdens: List<Burden>,
   memos: List<Memo>,
@@ -106,16 +110,20 @@ fn Planner.new(
   edit kinships: Kinships,
   limits: Limits,
   min_copies: Count,
+  culled: Set<CloneId>,
 ) -> Planner {
   claim identical(kinships.pedigree, (old kinships).pedigree)
   claim result.stand.orchard == orchard and result.limits == limits
   claim result.stand.crop.parentages.size == kinships.pedigree.clones.size
 
   clone_count = kinships.pedigree.clones.size
+  stand = Stand(orchard, clone_count)
   var planner = Planner {
-    stand: Stand(orchard, clone_count),
+    first_crop: stand.crop,
+    stand,
     limits,
     min_copies,
+    is_culled: orchard.trees.map(tree => culled.has(tree.clone)),
     copies: List.filled(clone_count, 0),
     burdens: List.filled(orchard.trees.size, Burden {}),
     memos: List.filled(orchard.trees.size, Memo {}),
@@ -168,12 +176,21 @@ fn Planner.fell(edit self, id: TreeId, edit kinships: Kinships) {
 
 fn Planner.is_candidate(self, id: TreeId) -> Bool { @burdens[id].pairs > 0 }
 
+// Whether the tree is one to fell, unless it's barred.
+fn Planner.is_unwanted(self, id: TreeId) -> Bool {
+  (@is_culled[id] or @is_candidate(id)) and @stand.orchard.trees[id].is_standing(:after_removals)
+}
+
 fn Planner.copies_of(self, id: TreeId) -> Int { @copies[@stand.orchard.trees[id].clone] }
 
 fn Planner.goes_before(self, a: TreeId, b: TreeId) -> Bool {
-  order = @burdens[a].sum.compare(@burdens[b].sum)
-  if order != 0 { return order > 0 }
-  if @copies_of(a) != @copies_of(b) { return @copies_of(a) > @copies_of(b) }
+  if @is_culled[a] != @is_culled[b] { return @is_culled[a] }
+  if not @is_culled[a] {
+    order = @burdens[a].sum.compare(@burdens[b].sum)
+    if order != 0 { return order > 0 }
+    if @copies_of(a) != @copies_of(b) { return @copies_of(a) > @copies_of(b) }
+  }
+
   @stand.orchard.trees[a].line < @stand.orchard.trees[b].line
 }
 
@@ -198,7 +215,7 @@ fn Planner.next_to_fell(edit self, pedigree: Pedigree) -> TreeId? {
 fn Planner.first_not_plainly_barred(edit self) -> TreeId? {
   var first: TreeId? = none
   for id in 0..@burdens.size {
-    if not @is_candidate(id) or (first is some(other) and @goes_before(other, id)) { continue }
+    if not @is_unwanted(id) or (first is some(other) and @goes_before(other, id)) { continue }
     if not @is_plainly_barred(id) { first = id }
   }
 
@@ -218,14 +235,19 @@ fn Planner.is_plainly_barred(edit self, id: TreeId) -> Bool {
 
 fn Planner.would_make_dominant(edit self, id: TreeId, clone: CloneId) -> Bool {
   change = @memos[id].changes.get_or_insert_by(clone, () => @stand.change_without(id, clone))
-  @becomes_dominant(clone, @stand.crop.share_after(clone, change))
+  @becomes_dominant(id, clone, @stand.crop.share_after(clone, change))
 }
 
-fn Planner.becomes_dominant(self, clone: CloneId, after: Share) -> Bool {
-  exceeds(after, @limits.max_share) and not exceeds(@stand.crop.share(clone), @limits.max_share)
+// `after` is the clone's share without the tree. A culled tree is only barred by a fault that the
+// plan would add, so it may bring back one that was there at first.
+fn Planner.becomes_dominant(self, id: TreeId, clone: CloneId, after: Share) -> Bool {
+  before = if @is_culled[id] { @first_crop.share(clone) } else { @stand.crop.share(clone) }
+  exceeds(after, @limits.max_share) and not exceeds(before, @limits.max_share)
 }
 
-fn Planner.has_too_few_copies(self, id: TreeId) -> Bool { @copies_of(id) <= @min_copies }
+fn Planner.has_too_few_copies(self, id: TreeId) -> Bool {
+  not @is_culled[id] and @copies_of(id) <= @min_copies
+}
 
 // Felling the tree would make the clone dominant, and it isn't yet.
 spec fn tips(orchard: Orchard, id: TreeId, clone: Int, limits: Limits) -> Bool {
@@ -246,7 +268,9 @@ fn Planner.bar(self, id: TreeId, pedigree: Pedigree) -> Bar? {
 
   if @has_too_few_copies(id) { return :too_few_copies }
 
+  // A tree that's isolated already gains no fault, so it can't hold back a culled one.
   dependents = @stand.dependents(id, @limits.min_partners)
+    .filter(other => not @is_culled[id] or @stand.other_clones(other) >= @limits.min_partners)
   if dependents.min_by(other => @stand.orchard.trees[other].line) is some(first) {
     return :needed_by(first)
   }
@@ -259,7 +283,7 @@ fn Planner.bar(self, id: TreeId, pedigree: Pedigree) -> Bar? {
       if tips(before, id, each, @limits) { not tipped.is_empty() }
     }
 
-    if @becomes_dominant(clone, after.share(clone)) { tipped.push(clone) }
+    if @becomes_dominant(id, clone, after.share(clone)) { tipped.push(clone) }
   }
 
   :would_make_dominant(try tipped.min_by(clone => pedigree.clones[clone].name[..]))

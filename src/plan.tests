@@ -1,29 +1,64 @@
 import random
 import ./input
 import ./limits { Hundredths }
-import ./model { Level, World }
+import ./model { Culls, Level, Pick, Request, World }
 import ./worlds { limits_of, read_world }
 
+fn ids_of(pedigree: Pedigree, clones: [Pick]) -> Set<CloneId> {
+  Set.of(clones.map(clone => pedigree.find("C{clone}") else panic("it's in the pedigree")))
+}
+
 // The plan, and the places in the map of the trees that it proposes.
-fn plan_for(world: World, min_copies: Level, most: Level?) -> (Plan, List<Int>) {
+fn plan_for(world: World, request: Request) -> (Plan, List<Int>) {
   (pedigree, orchard) = read_world(world)
+  (most, culled) = (request.most.map(n => Count(n)), ids_of(pedigree, request.culls))
   var kinships = Kinships(pedigree)
-  plan = propose(orchard, edit kinships, limits_of(world), min_copies, most.map(n => Count(n)))
+  plan = propose(orchard, edit kinships, limits_of(world), request.min_copies, most, culled)
   (plan, plan.removals.map(removal => orchard.trees[removal.tree].line - 2))
 }
 
-test "the trees are proposed in the model's order" (world: World, min_copies: Level, most: Level?) {
-  expect plan_for(world, min_copies, most).1 == world.proposals(most.map(n => Int(n)), min_copies)
+test "the trees are proposed in the model's order" (
+  world: World,
+  min_copies: Level,
+  most: Level?,
+  culls: Culls,
+) {
+  request = Request { most, min_copies, culls: each(List<Pick>(), culls) }
+  expect plan_for(world, request).1 == world.proposals(request)
+}
+
+// This takes the ticket's words alone, and none of the model's rules for choosing.
+test "if that adds no fault, all the culled trees go first, in the map's order" (
+  world: World,
+  min_copies: Level,
+  culls: Culls,
+) {
+  request = Request { most: none, min_copies, culls }
+  var thinned = world, harmless = List<Int>()
+  for at in world.culled(request) {
+    thinned = thinned.without(at)
+    if thinned.faults(true).any(fault => not world.faults(true).has(fault)) { break }
+    harmless.push(at)
+  }
+
+  places = plan_for(world, request).1
+  expect places.first_items(harmless.size) == harmless
+  if harmless == world.culled(request) {
+    expect places == harmless + plan_for(thinned, Request { ..request, culls: [] }).1
+  }
 }
 
 test "felling only the first few adds no fault, and all of them leaves as many as was said" (
   world: World,
   min_copies: Level,
+  culls: Culls,
 ) {
-  (plan, places) = plan_for(world, min_copies, none)
+  request = Request { most: none, min_copies, culls: each(List<Pick>(), culls) }
+  (plan, places) = plan_for(world, request)
   at_first = world.faults(true)
   var thinned = world
   for at in places {
+    expect thinned.plants[at].fate is :alive
     thinned = thinned.without(at)
     expect thinned.faults(true).all(fault => at_first.has(fault))
   }
@@ -49,21 +84,28 @@ test "at every turn, what's remembered gives the choice that judging afresh woul
   seed: u32,
   max_share: TightShare,
   min_partners: Level,
+  culls: Culls,
 ) {
   (pedigree, orchard) = long_orchard(seed)
   var kinships = Kinships(pedigree)
   limits = Limits { min_partners, max_share: Hundredths(max_share) }
-  var planner = Planner(orchard, edit kinships, limits, 1)
+  culled = ids_of(pedigree, each(List<Pick>(), culls))
+  var planner = Planner(orchard, edit kinships, limits, 1, culled)
+  first_crop = copy planner.stand.crop
   loop {
-    fresh = Planner(planner.stand.orchard, edit kinships, limits, 1)
-    var allowed = orchard.in_map_order()
-      .filter(id => fresh.is_candidate(id) and fresh.bar(id, pedigree) is none)
+    fresh = Planner {
+      ..Planner(planner.stand.orchard, edit kinships, limits, 1, culled),
+      first_crop,
+    }
+
+    var allowed =
+      orchard.in_map_order().filter(id => fresh.is_unwanted(id) and fresh.bar(id, pedigree) is none)
     allowed.sort_with((a, b) => fresh.goes_before(a, b))
     chosen = planner.next_to_fell(pedigree)
     expect chosen == allowed.first()
     planner.fell(chosen else break, edit kinships)
     for id, memo in planner.memos {
-      if not planner.is_candidate(id) { continue }
+      if not planner.is_unwanted(id) { continue }
       expect memo.changes.all((clone, change) => change == planner.stand.change_without(id, clone))
     }
   }

@@ -90,6 +90,13 @@ fn Supply.from(self, clone: CloneId) -> Int { @by_clone.get(clone) else 0 }
 
 pub fn Stand.partners(self, id: TreeId) -> [TreeId] { @supplies[id].partners }
 
+// The tree's number of partners, as `check` counts them.
+pub fn Stand.other_clones(self, id: TreeId) -> Int {
+  claim result == partner_count(@orchard, id, :after_removals)
+
+  @supplies[id].other_clones
+}
+
 // Whether the tree `id`, whose supply this is, would count one partner fewer without `felled`,
 // which is one of its partners.
 fn Supply.would_lose_clone(self, orchard: Orchard, id: TreeId, felled: TreeId) -> Bool {
