@@ -26,13 +26,14 @@ type Command =
 Command is cli.Cli
 
 data PlanOptions {
+  cull: List<Text>,       // propose this clone's trees first, unless that would add a fault
   most: Count?,           // propose at most this many trees
   min_copies: Count = 1,  // how many standing trees each clone has to keep
   save: cli.File?,        // write a new map here, with the proposed trees marked for removal
 }
 
 PlanOptions is cli.Cli {
-  most as "--most N", min_copies as "--min-copies N", save as "--save FILE"
+  cull as "--cull CLONE", most as "--most N", min_copies as "--min-copies N", save as "--save FILE"
 }
 
 const exit_faults_found: u8 = 1
@@ -112,8 +113,9 @@ fn show_plan(folder: Path, limits: Limits, options: PlanOptions) -> u8 {
 
   var kinships = Kinships(read_pedigree(folder))
   (orchard, map) = read_orchard_and_map(folder, kinships.pedigree)
+  culled = Set.of(options.cull.map(name => find_clone(kinships.pedigree, name)))
   if options.save is some(file) { refuse_if_taken(file.path()) }
-  proposed = plan.propose(orchard, edit kinships, limits, options.min_copies, options.most, Set())
+  proposed = plan.propose(orchard, edit kinships, limits, options.min_copies, options.most, culled)
 
   // Saving comes first, since a refusal has to print no report.
   if options.save is some(file) {

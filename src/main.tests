@@ -1,6 +1,6 @@
 // These tests run the real main on a simulated machine.
 import server/scenarios { CommandResult, run_command, write_file }
-import ./model { Level, Request, World }
+import ./model { Culls, Level, Pick, Request, World }
 
 const example_map: [u8] = embed "../example/map.csv"
 const example_pedigree: [u8] = embed "../example/pedigree.csv"
@@ -401,7 +401,7 @@ test "plan gives each kind of reason why a tree must stay" with scenarios {
   })
 }
 
-test "plan fells seedlings only with --min-copies 0" with scenarios {
+fn with_seedlings(scene: fn()) {
   map = """
     tree,clone,x,y,status
     T1,S1,0,0,alive
@@ -417,6 +417,14 @@ test "plan fells seedlings only with --min-copies 0" with scenarios {
   pedigree =
     "P,,\nQ,,\nR,,\nU,,\nV,,\nS1,P,\nS2,P,Q\nS3,Q,\nS4,,\nS5,,\nS6,U,V\nS7,U,V\nS8,,\nS9,U,V"
   in_may = List.filled_by(8, at => "S{at + 1},2026-05-10,2026-05-20").join("\n")
+  with_grafts(map, () => {
+    write_file("o/pedigree.csv", "clone,mother,father\n{pedigree}")
+    write_file("o/flowering.csv", "clone,start,end\n{in_may}\nS9,2026-06-10,2026-06-20")
+    scene()
+  })
+}
+
+test "plan fells seedlings only with --min-copies 0" with scenarios {
   by_default = """
     9 trees: 0 dead, 0 marked for removal.
     Limits: kinship under 1/8, at least 1 partner, at most 50% of the seed.
@@ -446,9 +454,7 @@ test "plan fells seedlings only with --min-copies 0" with scenarios {
     4 faults without further removals, and 1 with them.
 
     """
-  with_grafts(map, () => {
-    write_file("o/pedigree.csv", "clone,mother,father\n{pedigree}")
-    write_file("o/flowering.csv", "clone,start,end\n{in_may}\nS9,2026-06-10,2026-06-20")
+  with_seedlings(() => {
     command = "plan o --min-partners 1 --max-share 50"
     expect run_command(command) == CommandResult { exit_code: 1, stdout: by_default }
     expect run_command("{command} --min-copies 0")
@@ -460,10 +466,13 @@ test "all that plan prints and saves, and the exit code, match the model" (
   world: World,
   min_copies: Level,
   most: Level?,
+  culls: Culls,
 ) with scenarios {
-  (stdout, after) = world.plan(Request { most, min_copies, culls: [] })
+  request = Request { most, min_copies, culls: each(List<Pick>(), culls) }
+  (stdout, after) = world.plan(request)
   exit_code: u8 = if after.faults(true).is_empty() { 0 } else { 1 }
-  options = "--min-copies {min_copies}{most.map(n => " --most {n}") else ""}"
+  var options = "--min-copies {min_copies}{most.map(n => " --most {n}") else ""}"
+  for clone in request.culls { options.add(" --cull C{clone}") }
   scenarios.run(main, autostart: false, () => {
     write_world(world)
     expect run_command("plan world {options_of(world)} {options} --save new.csv")
@@ -490,23 +499,35 @@ test "a name in a reason can't add a line to the plan, or control the terminal" 
   })
 }
 
-test "check agrees with plan about the map that it saved, which keeps its notes" with scenarios {
-  map = """
-    tree,clone,x,y,status,note
-    A1,Foss,0,0,alive,"leans, staked"
-    A2,Gran,6,0,alive,
-    A3,Eide,12,0,alive,
-    A4,Aspa,18,0,alive,
-    B1,Foss,0,6,alive,
-    B2,Dal,6,6,alive,
-    B3,Foss,12,6,dead,
-    B4,Gran,18,6,alive,
-    C1,Gran,0,12,remove,
-    C2,Brekke,6,12,alive,
-    C3,Aspa,12,12,alive,
-    C4,Dal,18,12,alive,
+const noted_map = """
+  tree,clone,x,y,status,note
+  A1,Foss,0,0,alive,"leans, staked"
+  A2,Gran,6,0,alive,
+  A3,Eide,12,0,alive,
+  A4,Aspa,18,0,alive,
+  B1,Foss,0,6,alive,
+  B2,Dal,6,6,alive,
+  B3,Foss,12,6,dead,
+  B4,Gran,18,6,alive,
+  C1,Gran,0,12,remove,
+  C2,Brekke,6,12,alive,
+  C3,Aspa,12,12,alive,
+  C4,Dal,18,12,alive,
 
-    """
+  """
+
+// The folder next/ has all the files but the map.
+fn with_next_folder(scene: fn()) {
+  with_grafts(noted_map, () => {
+    for name in ["pedigree.csv", "flowering.csv", "weights.csv"] {
+      write_file("next/{name}", scenarios.read_file("o/{name}") else panic("it was written"))
+    }
+
+    scene()
+  })
+}
+
+test "check agrees with plan about the map that it saved, which keeps its notes" with scenarios {
   checked = """
     12 trees: 1 dead, 4 marked for removal.
     Limits: kinship under 1/8, at least 2 partners, at most 30% of the seed.
@@ -520,16 +541,12 @@ test "check agrees with plan about the map that it saved, which keeps its notes"
     4 faults now, and 0 after the removals.
 
     """
-  with_grafts(map, () => {
-    for name in ["pedigree.csv", "flowering.csv", "weights.csv"] {
-      write_file("next/{name}", scenarios.read_file("o/{name}") else panic("it was written"))
-    }
-
+  with_next_folder(() => {
     expect run_command("plan o {grafts_limits} --save next/map.csv")
       == CommandResult { stdout: grafts_plan }
     expect run_command("check next {grafts_limits}") == CommandResult { stdout: checked }
     expect scenarios.read_file("next/map.csv")
-      == map
+      == noted_map
         .replace("A1,Foss,0,0,alive", "A1,Foss,0,0,remove")
         .replace("C3,Aspa,12,12,alive", "C3,Aspa,12,12,remove")
         .replace("C4,Dal,18,12,alive", "C4,Dal,18,12,remove")
@@ -572,5 +589,162 @@ test "of two plans that save to one name at once, only one does" with scenarios 
       "plan o --most 0 --save new.csv",
       "plan o {grafts_limits} --save new.csv",
     )
+  })
+}
+
+test "a culled clone's standing trees go first, down to the last copy" with scenarios {
+  expected = """
+    12 trees: 1 dead, 1 marked for removal.
+    Limits: kinship under 1/8, at least 2 partners, at most 30% of the seed.
+
+    Further removals (3):
+      A1 (Foss)  clears 1 pair
+      B1 (Foss)  clears 0 pairs
+      C4 (Dal)   clears 1 pair
+
+    Close relatives that must stay (3):
+      B2 (Dal)     too few copies
+      C2 (Brekke)  too few copies
+      C3 (Aspa)    needed by C2
+
+    Inbreeding of the seed: 5.97% without further removals, 2.53% with them.
+    4 faults without further removals, and 2 with them.
+
+    """
+  with_grafts(grafts_map, () => {
+    expect run_command("plan o --min-partners 2 --max-share 30 --cull Foss")
+      == CommandResult { exit_code: 1, stdout: expected }
+  })
+}
+
+test "culled trees go in the map's order, however often and in whatever order they're named"
+    with scenarios {
+  expected = """
+    12 trees: 1 dead, 1 marked for removal.
+    Limits: kinship under 1/8, at least 1 partner, at most 50% of the seed.
+
+    Further removals (6):
+      A1 (Foss)  clears 1 pair
+      A2 (Gran)  clears 0 pairs
+      B1 (Foss)  clears 0 pairs
+      B4 (Gran)  clears 0 pairs
+      C4 (Dal)   clears 1 pair
+      C3 (Aspa)  clears 2 pairs
+
+    Inbreeding of the seed: 5.97% without further removals, 0.00% with them.
+    4 faults without further removals, and 0 with them.
+
+    """
+  with_grafts(grafts_map, () => {
+    expect run_command("plan o --min-partners 1 --max-share 50 --cull Gran --cull Foss --cull Gran")
+      == CommandResult { stdout: expected }
+  })
+}
+
+test "culled trees count toward --most, and one that's left isn't short of copies" with scenarios {
+  expected = """
+    12 trees: 1 dead, 1 marked for removal.
+    Limits: kinship under 1/8, at least 1 partner, at most 50% of the seed.
+
+    Further removals (3):
+      A1 (Foss)  clears 1 pair
+      B1 (Foss)  clears 0 pairs
+      B2 (Dal)   clears 1 pair
+
+    Close relatives that must stay (2):
+      C2 (Brekke)  too few copies
+      C3 (Aspa)    needed by C2
+
+    Inbreeding of the seed: 5.97% without further removals, 4.11% with them.
+    4 faults without further removals, and 2 with them.
+
+    """
+  with_grafts(grafts_map, () => {
+    expect run_command("plan o --min-partners 1 --max-share 50 --cull Foss --cull Dal --most 3")
+      == CommandResult { exit_code: 1, stdout: expected }
+  })
+}
+
+test "culling a parent that has no tree changes nothing" with scenarios {
+  with_grafts(grafts_map, () => {
+    expect run_command("plan o {grafts_limits} --cull P") == CommandResult { stdout: grafts_plan }
+  })
+}
+
+test "a culled seedling goes without --min-copies 0" with scenarios {
+  expected = """
+    9 trees: 0 dead, 0 marked for removal.
+    Limits: kinship under 1/8, at least 1 partner, at most 50% of the seed.
+
+    Further removals (1):
+      T2 (S2)  clears 2 pairs
+
+    Close relatives that must stay (2):
+      T6 (S6)  too few copies
+      T7 (S7)  too few copies
+
+    Inbreeding of the seed: 3.85% without further removals, 2.62% with them.
+    4 faults without further removals, and 2 with them.
+
+    """
+  with_seedlings(() => {
+    expect run_command("plan o --min-partners 1 --max-share 50 --cull S2")
+      == CommandResult { exit_code: 1, stdout: expected }
+  })
+}
+
+test "culled trees are marked in the saved map, and check agrees" with scenarios {
+  planned = """
+    12 trees: 1 dead, 1 marked for removal.
+    Limits: kinship under 1/8, at least 1 partner, at most 50% of the seed.
+
+    Further removals (5):
+      A2 (Gran)  clears 0 pairs
+      B4 (Gran)  clears 0 pairs
+      A1 (Foss)  clears 1 pair
+      C4 (Dal)   clears 1 pair
+      C3 (Aspa)  clears 2 pairs
+
+    Inbreeding of the seed: 5.97% without further removals, 0.00% with them.
+    4 faults without further removals, and 0 with them.
+
+    """
+  checked = """
+    12 trees: 1 dead, 6 marked for removal.
+    Limits: kinship under 1/8, at least 1 partner, at most 50% of the seed.
+
+    Faults that the removals would clear (4):
+      same clone  A1 (Foss) and B1 (Foss)    kinship 1/2, 6.0 m apart
+      relatives   B2 (Dal) and C3 (Aspa)     kinship 1/8, 8.5 m apart
+      relatives   C2 (Brekke) and C3 (Aspa)  kinship 1/8, 6.0 m apart
+      relatives   C3 (Aspa) and C4 (Dal)     kinship 1/8, 6.0 m apart
+
+    4 faults now, and 0 after the removals.
+
+    """
+  with_next_folder(() => {
+    expect run_command("plan o --min-partners 1 --max-share 50 --cull Gran --save next/map.csv")
+      == CommandResult { stdout: planned }
+    expect run_command("check next --min-partners 1 --max-share 50")
+      == CommandResult { stdout: checked }
+  })
+}
+
+test "a culled clone's name is matched exactly, apart from spaces around it" with scenarios {
+  with_grafts(grafts_map, () => {
+    expect run_command("plan o --cull gran") == refusal(`pedigree.csv: there's no clone "gran"`)
+    expect run_command("plan o --cull Foss --cull Foss,Gran --save new.csv")
+      == refusal(`pedigree.csv: there's no clone "Foss,Gran"`)
+    expect scenarios.read_file("new.csv") is none
+    expect run_command("plan o {grafts_limits} --cull ' Foss\u{a0}'")
+      == run_command("plan o {grafts_limits} --cull Foss")
+  })
+}
+
+test "only plan takes --cull, and its help says so" with scenarios {
+  with_grafts(grafts_map, () => {
+    expect run_command("plan --help").stdout.contains("  --cull CLONE ")
+    expect run_command("{each("check o", "sources o", "kinship o P Q")} --cull Foss")
+      == refusal("unknown option --cull (see --help)")
   })
 }
