@@ -748,3 +748,78 @@ test "only plan takes --cull, and its help says so" with scenarios {
       == refusal("unknown option --cull (see --help)")
   })
 }
+
+// The lists in a plan for these trees, without the lines above and below them. Pollen reaches 9 m.
+fn expect_lists(rows: [Str], options: Str, lists: Str) {
+  with_grafts("tree,clone,x,y,status\n{rows.map(row => "{row},0,alive").join("\n")}", () => {
+    parts = run_command("plan o {options}").stdout.split_text("\n\n").list()
+    expect parts[1..parts.size - 1].join("\n") == lists
+  })
+}
+
+test "a culled tree stays if a neighbor needs it, and that's said once its turn has come"
+    with scenarios {
+  rows = ["T1,Foss,0", "T2,Eide,6", "T3,Foss,12"]
+  options = "--min-partners 1 --max-share 100 --cull Foss"
+  first = "Further removals (1):\n  T1 (Foss)  clears 0 pairs"
+  (most, rest) =
+    each(("", "\nCulled trees that must stay (1):\n  T3 (Foss)  needed by T2"), ("--most 1", ""))
+  expect_lists(rows, "{options} {most}", first + rest)
+}
+
+test "a culled tree stays if another clone would become dominant, and later ones still go"
+    with scenarios {
+  rows = ["T1,Foss,0", "T2,Dal,6", "T3,Eide,100", "T4,Gran,106", "T5,Foss,200"]
+  expect_lists(
+    rows,
+    "--min-partners 0 --max-share 30 --cull Foss {each("", "--most 1")}",
+    """
+      Further removals (1):
+        T5 (Foss)  clears 0 pairs
+      Culled trees that must stay (1):
+        T1 (Foss)  would make Eide dominant
+      """,
+  )
+}
+
+test "a culled tree goes as soon as the tree that needed it has gone" with scenarios {
+  rows = ["T1,Foss,0", "T2,Gran,-6", "T3,Eide,6", "T4,Dal,12", "T5,Foss,18"]
+  expect_lists(
+    rows,
+    "--min-partners 1 --max-share 100 --cull Foss --cull Gran",
+    """
+      Further removals (3):
+        T2 (Gran)  clears 0 pairs
+        T1 (Foss)  clears 0 pairs
+        T5 (Foss)  clears 0 pairs
+      """,
+  )
+}
+
+test "a tree that's isolated already doesn't hold back a culled one" with scenarios {
+  expect_lists(
+    ["T1,Foss,0", "T2,Eide,6"],
+    "--min-partners 2 --max-share 100 --cull Foss",
+    """
+      Further removals (1):
+        T1 (Foss)  clears 0 pairs
+      """,
+  )
+}
+
+// Eide has 3/8 of the seed at first, 1/3 without T1, and 1/2 without T3 too.
+test "a clone that was dominant at first doesn't hold back a culled tree" with scenarios {
+  rows = [
+    "T1,Foss,0", "T2,Eide,6", "T3,Foss,100", "T4,Dal,106",
+    "T5,Eide,200", "T6,Gran,206", "T7,Eide,300", "T8,Brekke,306",
+  ]
+  expect_lists(
+    rows,
+    "--min-partners 0 --max-share 35 --cull Foss",
+    """
+      Further removals (2):
+        T1 (Foss)  clears 0 pairs
+        T3 (Foss)  clears 0 pairs
+      """,
+  )
+}

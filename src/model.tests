@@ -320,10 +320,18 @@ pub fn World.proposals(self, request: Request) -> List<Int> {
 // What `plan` prints, and the orchard with its proposals marked.
 pub fn World.plan(self, request: Request) -> (Text, World) {
   var after = self, removals = List<List<Text>>(), kept = List<List<Text>>()
+  var had_turn = List<Int>()
   for at in @proposals(request) {
+    waiting = after.culled(request)
+    had_turn.extend(waiting[..waiting.find(at) else waiting.size])
     removals.push([@label(at), "clears {plural(after.close_partners(at).size, "pair")}"])
     after = after.without(at)
   }
+
+  if request.most.map(n => Int(n)) != removals.size { had_turn = places }
+  passed_over: List<List<Text>> = after.culled(request)
+    .filter(at => had_turn.has(at))
+    .filter_map(at => after.cull_bar(at, @faults(true)).map(reason => [@label(at), reason]))
 
   for at in after.candidates() {
     bar = if @culled(request).has(at) {
@@ -340,6 +348,11 @@ pub fn World.plan(self, request: Request) -> (Text, World) {
     text.add("\nNo further removals.\n")
   } else {
     text.add("\nFurther removals ({removals.size}):\n{table_of(removals, left_columns: 2)}")
+  }
+
+  if not passed_over.is_empty() {
+    text.add("\nCulled trees that must stay ({passed_over.size}):\n")
+    text.add(table_of(passed_over, left_columns: 2))
   }
 
   if not kept.is_empty() {

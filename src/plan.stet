@@ -19,8 +19,13 @@ pub data Barred { tree: TreeId, bar: Bar }
 // How an orchard does once its marked trees are gone.
 pub data Outcome { faults: Int, inbreeding: Share }
 
-// `before` is the outcome without these removals, and `after` is with them.
-pub data Plan { removals: List<Removal>, must_stay: List<Barred>, before: Outcome, after: Outcome }
+pub data Plan {
+  removals: List<Removal>,
+  passed_over: List<Barred>,  // the culled trees that had their turn, and can't go
+  must_stay: List<Barred>,    // the close relatives that can't go
+  before: Outcome,            // without these removals
+  after: Outcome,             // with them
+}
 
 // The orchard with these trees marked too.
 pub spec fn thinned(orchard: Orchard, removals: [Removal]) -> Orchard {
@@ -62,12 +67,15 @@ pub fn propose(
     planner.fell(tree, edit kinships)
   }
 
-  must_stay = orchard.in_map_order()
-    .filter(tree => planner.is_candidate(tree))
-    .filter_map(tree => planner.bar(tree, kinships.pedigree).map(bar => Barred { tree, bar }))
+  left = orchard.in_map_order().filter(tree => planner.is_unwanted(tree))
+  passed_over = left.filter(
+    tree => planner.is_culled[tree]
+      and (removals.size != most or removals.any(later => planner.goes_before(tree, later.tree)))
+  )
   Plan {
     removals,
-    must_stay,
+    passed_over: planner.barred(passed_over, kinships.pedigree),
+    must_stay: planner.barred(left.filter(tree => planner.is_candidate(tree)), kinships.pedigree),
     before: outcome(orchard, edit kinships, limits),
     after: outcome(planner.stand.orchard, edit kinships, limits),
   }
@@ -254,6 +262,10 @@ spec fn tips(orchard: Orchard, id: TreeId, clone: Int, limits: Limits) -> Bool {
   id < orchard.trees.size
     and is_dominant(orchard.marking(id), limits.max_share, clone, :after_removals)
     and not is_dominant(orchard, limits.max_share, clone, :after_removals)
+}
+
+fn Planner.barred(self, trees: [TreeId], pedigree: Pedigree) -> List<Barred> {
+  trees.filter_map(tree => @bar(tree, pedigree).map(bar => Barred { tree, bar }))
 }
 
 // Returns the first reason why the tree can't be felled, if there is one.

@@ -6,7 +6,7 @@ import ./kinship { Kinships }
 import ./limits { Limits, Percent }
 import ./orchard { Orchard, TreeId }
 import ./pedigree { Pedigree }
-import ./plan { Bar, Plan }
+import ./plan { Bar, Barred, Plan }
 import ./pollen
 import ./weighting
 
@@ -179,13 +179,8 @@ pub fn proposal(orchard: Orchard, pedigree: Pedigree, limits: Limits, plan: Plan
     text.add(section("Further removals ({rows.size.with_commas()}):", rows, []))
   }
 
-  if not plan.must_stay.is_empty() {
-    rows: List<List<Text>> = plan.must_stay.map(barred => [
-      label(orchard, pedigree, barred.tree),
-      reason(orchard, pedigree, barred.bar),
-    ])
-    text.add("\n{section("Close relatives that must stay ({rows.size.with_commas()}):", rows, [])}")
-  }
+  text.add(barred_section("Culled trees that must stay", orchard, pedigree, plan.passed_over))
+  text.add(barred_section("Close relatives that must stay", orchard, pedigree, plan.must_stay))
 
   (before, after) = (plan.before, plan.after)
   text.add("\nInbreeding of the seed: {percent(before.inbreeding.part, before.inbreeding.whole)} ")
@@ -193,6 +188,15 @@ pub fn proposal(orchard: Orchard, pedigree: Pedigree, limits: Limits, plan: Plan
   text.add("{percent(after.inbreeding.part, after.inbreeding.whole)} with them.\n")
   text.add("{before.faults.with_noun("fault", "faults")} without further removals, ")
   text + "and {after.faults.with_commas()} with them.\n"
+}
+
+fn barred_section(title: Str, orchard: Orchard, pedigree: Pedigree, trees: [Barred]) -> Text {
+  if trees.is_empty() { return "" }
+  rows: List<List<Text>> = trees.map(barred => [
+    label(orchard, pedigree, barred.tree),
+    reason(orchard, pedigree, barred.bar),
+  ])
+  "\n{section("{title} ({rows.size.with_commas()}):", rows, [])}"
 }
 
 fn reason(orchard: Orchard, pedigree: Pedigree, bar: Bar) -> Text {
