@@ -23,12 +23,12 @@ plant() {
   }' > "$folder/map.csv"
 }
 
+# `options` are for plan alone, and the rest are for check too.
 plan_and_check() {
-  folder=$1 min_copies=$2
+  folder=$1 options=$2
   shift 2
   code=0
-  timeout 60 "$PROGRAM" plan "$folder" --min-copies "$min_copies" --save "$folder.csv" "$@" \
-    > planned || code=$?
+  timeout 60 "$PROGRAM" plan "$folder" $options --save "$folder.csv" "$@" > planned || code=$?
   [ "$code" = 1 ] || { echo "plan $folder: exit code $code, where 124 is too slow"; exit 1; }
   proposed=$(grep -c ' clears ' planned || true)
   [ "$proposed" -gt 1000 ] && [ "$proposed" = "$(grep -c ',remove$' "$folder.csv")" ] \
@@ -43,8 +43,21 @@ plan_and_check() {
 
 # Thousands of trees are needed as partners.
 plant grafts 0 25
-plan_and_check grafts 1 --min-partners 22
+plan_and_check grafts '--min-copies 1' --min-partners 22
 
 # G is soon at its limit, and then most of the seedlings are barred at one turn in five.
 plant seedlings 19 10000
-plan_and_check seedlings 0
+plan_and_check seedlings '--min-copies 0'
+
+# Three clones of 25 can go altogether.
+cull='--cull C1 --cull C2 --cull C3'
+plant culled 0 25
+plan_and_check culled "$cull"
+if grep ',C[123],.*,alive$' culled/map.csv; then exit 1; fi
+
+# Three of six can't, or the rest would be dominant. So thousands are passed over at every turn.
+plant crowded 0 6
+plan_and_check crowded "$cull"
+left=$(grep -c ',C[123],.*,alive$' crowded/map.csv)
+[ "$left" -gt 1000 ] && tr -d , < planned | grep -qx "Culled trees that must stay ($left):" \
+  || { echo "plan crowded: $left culled trees are too few, or aren't those listed"; exit 1; }
