@@ -94,12 +94,14 @@ fn check(folder: Path, limits: Limits) -> u8 {
 
 fn show_plan(folder: Path, limits: Limits, options: PlanOptions) -> u8 {
   // The plan is for the orchard that was read, under the options that were given.
-  claim before plan.propose(planned, _, used, min_copies, most, _) {
+  claim before plan.propose(planned, _, used, min_copies, most, culled) {
     last read_orchard_and_map returned loaded
       and planned == loaded.0
       and used == limits
       and min_copies == options.min_copies
       and most == options.most
+      and last find_clones(_, options.cull) returned named
+      and culled == named
   }
 
   // The exit code is 0 if that plan leaves no fault, or else 1.
@@ -113,7 +115,7 @@ fn show_plan(folder: Path, limits: Limits, options: PlanOptions) -> u8 {
 
   var kinships = Kinships(read_pedigree(folder))
   (orchard, map) = read_orchard_and_map(folder, kinships.pedigree)
-  culled = Set.of(options.cull.map(name => find_clone(kinships.pedigree, name)))
+  culled = find_clones(kinships.pedigree, options.cull)
   if options.save is some(file) { refuse_if_taken(file.path()) }
   proposed = plan.propose(orchard, edit kinships, limits, options.min_copies, options.most, culled)
 
@@ -161,6 +163,10 @@ fn find_clone(pedigree: Pedigree, name: Str) -> CloneId {
     line: none,
     message: "there's no clone \"{name}\"",
   }
+}
+
+fn find_clones(pedigree: Pedigree, names: [Text]) -> Set<CloneId> {
+  Set.of(names.map(name => find_clone(pedigree, name)))
 }
 
 fn show_kinship(folder: Path, first: Str, second: Str) -> u8 {

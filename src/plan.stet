@@ -6,6 +6,7 @@ import ./kinship { Kinships }
 import ./limits { Count, Limits, exceeds }
 import ./orchard { Orchard, TreeId }
 import ./pedigree { CloneId, Pedigree }
+import ./pollen { marking_may_take_a_clone, partner_count }
 import ./seed { Share }
 import ./stand { Change, Stand, Tally, depends_on }
 
@@ -34,6 +35,12 @@ pub spec fn thinned(orchard: Orchard, removals: [Removal]) -> Orchard {
   if last.tree < earlier.trees.size { earlier.marking(last.tree) } else { earlier }
 }
 
+spec fn is_left(orchard: Orchard, id: TreeId) -> Bool {
+  id < orchard.trees.size
+    and orchard.trees[id].life is not :dead
+    and not orchard.trees[id].is_marked
+}
+
 pub fn propose(
   orchard: Orchard,
   edit kinships: Kinships,
@@ -51,6 +58,17 @@ pub fn propose(
     adds_no_fault(orchard, thinned(orchard, result.removals[..few]), pedigree, limits)
   }
 
+  // No tree is proposed twice, and none that's dead or already marked.
+  claim result.removals.all_distinct(removal => removal.tree)
+  claim every removal in result.removals { is_left(orchard, removal.tree) }
+
+  // A culled tree is only said to have to stay if felling it too would add a fault.
+  spec felled = thinned(orchard, result.removals)
+  claim every kept in result.passed_over {
+    is_left(felled, kept.tree)
+      and not adds_no_fault(orchard, felled.marking(kept.tree), pedigree, limits)
+  }
+
   // The faults are counted as `check` counts them.
   claim result.before.faults == true_count(orchard, pedigree, limits, :after_removals)
   claim result.after.faults
@@ -60,10 +78,15 @@ pub fn propose(
   var removals = List<Removal>()
   while removals.size != most {
     invariant planner.stand.orchard == thinned(orchard, removals)
-    invariant adds_no_fault(orchard, planner.stand.orchard, pedigree, limits)
+    invariant planner.first_orchard == orchard and planner.is_on_course(pedigree)
+    invariant every removal in removals { not is_left(planner.stand.orchard, removal.tree) }
+    invariant every id in 0..planner.stand.orchard.trees.size {
+      if is_left(planner.stand.orchard, id) { is_left(orchard, id) }
+    }
 
     tree = planner.next_to_fell(kinships.pedigree) else break
     removals.push(Removal { tree, pairs: planner.burdens[tree].pairs })
+    proof no_tree_gains_a_partner(planner.stand.orchard, tree)
     planner.fell(tree, edit kinships)
   }
 
@@ -78,6 +101,17 @@ pub fn propose(
     must_stay: planner.barred(left.filter(tree => planner.is_candidate(tree)), kinships.pedigree),
     before: outcome(orchard, edit kinships, limits),
     after: outcome(planner.stand.orchard, edit kinships, limits),
+  }
+}
+
+proof fn no_tree_gains_a_partner(orchard: Orchard, felled: TreeId) {
+  require felled < orchard.trees.size
+  claim every id in 0..orchard.trees.size {
+    id == felled
+      or partner_count(orchard.marking(felled), id, :after_removals)
+        <= partner_count(orchard, id, :after_removals)
+  } by {
+    if id != felled { marking_may_take_a_clone(orchard, felled, id) }
   }
 }
 
@@ -98,11 +132,12 @@ data Burden { pairs: Int = 0, sum: Fraction = Fraction.whole(0) }
 // been asked about since its surroundings last changed.
 data Memo { bar: Bar? = none, changes: Map<CloneId, Change> = Map() }
 
-// `first_crop` is the crop before any tree was proposed. `copies` counts each clone's standing
-// trees, and `is_culled`, `burdens` and `memos` have an entry for each tree. `suspect` is the last
-// clone that any tree would have made dominant.
+// `first_orchard` and `first_crop` are from before any tree was proposed. `copies` counts each
+// clone's standing trees, and `is_culled`, `burdens` and `memos` have an entry for each tree.
+// `suspect` is the last clone that any tree would have made dominant.
 type Planner {
   stand: Stand,
+  first_orchard: ProofOnly<Orchard>,
   first_crop: Tally,
   limits: Limits,
   min_copies: Count,
@@ -111,6 +146,24 @@ type Planner {
   burdens: List<Burden>,
   memos: List<Memo>,
   suspect: CloneId? = none,
+}
+
+// The trees that have been felled so far add no fault, and give no tree more partners.
+spec fn Planner.is_on_course(self, pedigree: Pedigree) -> Bool {
+  @first_crop.is_that_of(@first_orchard)
+    and @first_crop.parentages.size == pedigree.clones.size
+    and adds_no_fault(@first_orchard, @stand.orchard, pedigree, @limits)
+    and every id in 0..@stand.orchard.trees.size {
+      if is_left(@stand.orchard, id) {
+        partner_count(@stand.orchard, id, :after_removals)
+          <= partner_count(@first_orchard, id, :after_removals)
+      }
+    }
+}
+
+spec fn Planner.can_spare(self, id: TreeId, pedigree: Pedigree) -> Bool {
+  id < @stand.orchard.trees.size
+    and adds_no_fault(@first_orchard, @stand.orchard.marking(id), pedigree, @limits)
 }
 
 fn Planner.new(
@@ -123,10 +176,12 @@ fn Planner.new(
   claim identical(kinships.pedigree, (old kinships).pedigree)
   claim result.stand.orchard == orchard and result.limits == limits
   claim result.stand.crop.parentages.size == kinships.pedigree.clones.size
+  claim result.first_orchard == orchard and result.is_on_course(kinships.pedigree)
 
   clone_count = kinships.pedigree.clones.size
   stand = Stand(orchard, clone_count)
   var planner = Planner {
+    first_orchard: proof_only(orchard),
     first_crop: stand.crop,
     stand,
     limits,
@@ -165,6 +220,7 @@ fn Planner.fell(edit self, id: TreeId, edit kinships: Kinships) {
   claim identical(kinships.pedigree, (old kinships).pedigree)
   claim @stand.orchard == (old @stand.orchard).marking(id) and @limits == old @limits
   claim @stand.crop.parentages.size == old @stand.crop.parentages.size
+  claim @first_orchard == old @first_orchard and @first_crop == old @first_crop
 
   for (other, load) in @close_partners(id, edit kinships) {
     edit burden = @burdens[other]
@@ -206,11 +262,10 @@ fn Planner.goes_before(self, a: TreeId, b: TreeId) -> Bool {
 // full would take hours, so a quick test passes over most. A tree only goes once `bar` allows it.
 fn Planner.next_to_fell(edit self, pedigree: Pedigree) -> TreeId? {
   require @stand.crop.parentages.size == pedigree.clones.size
+  proved require @is_on_course(pedigree)
   claim identical(@stand, old @stand) and @limits == old @limits
-  claim if result is some(id) {
-    id < @stand.orchard.trees.size
-      and adds_no_fault(@stand.orchard, @stand.orchard.marking(id), pedigree, @limits)
-  }
+  claim @first_orchard == old @first_orchard and @first_crop == old @first_crop
+  claim if result is some(id) { is_left(@stand.orchard, id) and @can_spare(id, pedigree) }
 
   loop {
     id = try @first_not_plainly_barred()
@@ -221,6 +276,8 @@ fn Planner.next_to_fell(edit self, pedigree: Pedigree) -> TreeId? {
 }
 
 fn Planner.first_not_plainly_barred(edit self) -> TreeId? {
+  claim if result is some(id) { is_left(@stand.orchard, id) }
+
   var first: TreeId? = none
   for id in 0..@burdens.size {
     if not @is_unwanted(id) or (first is some(other) and @goes_before(other, id)) { continue }
@@ -257,6 +314,12 @@ fn Planner.has_too_few_copies(self, id: TreeId) -> Bool {
   not @is_culled[id] and @copies_of(id) <= @min_copies
 }
 
+// The tree is culled, and the clone was dominant at first.
+spec fn Planner.excuses(self, id: TreeId, clone: Int) -> Bool {
+  @is_culled.get(id) == true
+    and is_dominant(@first_orchard, @limits.max_share, clone, :after_removals)
+}
+
 // Felling the tree would make the clone dominant, and it isn't yet.
 spec fn tips(orchard: Orchard, id: TreeId, clone: Int, limits: Limits) -> Bool {
   id < orchard.trees.size
@@ -265,14 +328,26 @@ spec fn tips(orchard: Orchard, id: TreeId, clone: Int, limits: Limits) -> Bool {
 }
 
 fn Planner.barred(self, trees: [TreeId], pedigree: Pedigree) -> List<Barred> {
+  proved require @is_on_course(pedigree)
+  claim every kept in result {
+    trees.has(kept.tree) and not (@is_culled[kept.tree] and @can_spare(kept.tree, pedigree))
+  }
+
   trees.filter_map(tree => @bar(tree, pedigree).map(bar => Barred { tree, bar }))
 }
 
 // Returns the first reason why the tree can't be felled, if there is one.
 fn Planner.bar(self, id: TreeId, pedigree: Pedigree) -> Bar? {
   require id < @stand.orchard.trees.size, @stand.crop.parentages.size == pedigree.clones.size
+  proved require @is_on_course(pedigree)
   spec before = @stand.orchard
-  claim if result is none { adds_no_fault(before, before.marking(id), pedigree, @limits) }
+  claim if result is none { @can_spare(id, pedigree) }
+  claim if result is none and not @is_culled[id] {
+    adds_no_fault(before, before.marking(id), pedigree, @limits)
+  }
+
+  // Nothing holds back a culled tree but a fault that felling it would add.
+  claim if @is_culled[id] and @can_spare(id, pedigree) { result is none }
 
   // No tree is said to be needed, and no clone to become dominant, unless it's so.
   claim if result is some(:needed_by(other)) { depends_on(before, other, id, @limits.min_partners) }
@@ -284,15 +359,21 @@ fn Planner.bar(self, id: TreeId, pedigree: Pedigree) -> Bar? {
   dependents = @stand.dependents(id, @limits.min_partners)
     .filter(other => not @is_culled[id] or @stand.other_clones(other) >= @limits.min_partners)
   if dependents.min_by(other => @stand.orchard.trees[other].line) is some(first) {
+    prove depends_on(before, first, id, @limits.min_partners)
+    prove before.true_partners(first, :after_removals).size > 0
+    prove is_left(before, first)
     return :needed_by(first)
   }
 
   after = @stand.crop_without(id)
   var tipped = List<CloneId>()
   for clone in 0..pedigree.clones.size {
-    invariant every each in tipped { tips(before, id, each, @limits) }
+    invariant every each in tipped {
+      each < clone and tips(before, id, each, @limits) and not @excuses(id, each)
+    }
+
     invariant every each in 0..clone {
-      if tips(before, id, each, @limits) { not tipped.is_empty() }
+      if tips(before, id, each, @limits) and not @excuses(id, each) { not tipped.is_empty() }
     }
 
     if @becomes_dominant(id, clone, after.share(clone)) { tipped.push(clone) }
