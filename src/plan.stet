@@ -6,7 +6,7 @@ import ./kinship { Kinships }
 import ./limits { Count, Limits, exceeds }
 import ./orchard { Orchard, TreeId }
 import ./pedigree { CloneId, Pedigree }
-import ./pollen { marking_may_take_a_clone, partner_count }
+import ./pollen { no_tree_gains_a_partner, partner_count }
 import ./seed { Share }
 import ./stand { Change, Stand, Tally, depends_on }
 
@@ -78,7 +78,11 @@ pub fn propose(
   var removals = List<Removal>()
   while removals.size != most {
     invariant planner.stand.orchard == thinned(orchard, removals)
+
+    // This is why the first few add no fault: it holds after every turn.
     invariant planner.first_orchard == orchard and planner.is_on_course(pedigree)
+
+    // A tree that's proposed is marked, and stays so.
     invariant every removal in removals { not is_left(planner.stand.orchard, removal.tree) }
     invariant every id in 0..planner.stand.orchard.trees.size {
       if is_left(planner.stand.orchard, id) { is_left(orchard, id) }
@@ -101,17 +105,6 @@ pub fn propose(
     must_stay: planner.barred(left.filter(tree => planner.is_candidate(tree)), kinships.pedigree),
     before: outcome(orchard, edit kinships, limits),
     after: outcome(planner.stand.orchard, edit kinships, limits),
-  }
-}
-
-proof fn no_tree_gains_a_partner(orchard: Orchard, felled: TreeId) {
-  require felled < orchard.trees.size
-  claim every id in 0..orchard.trees.size {
-    id == felled
-      or partner_count(orchard.marking(felled), id, :after_removals)
-        <= partner_count(orchard, id, :after_removals)
-  } by {
-    if id != felled { marking_may_take_a_clone(orchard, felled, id) }
   }
 }
 
@@ -359,6 +352,7 @@ fn Planner.bar(self, id: TreeId, pedigree: Pedigree) -> Bar? {
   dependents = @stand.dependents(id, @limits.min_partners)
     .filter(other => not @is_culled[id] or @stand.other_clones(other) >= @limits.min_partners)
   if dependents.min_by(other => @stand.orchard.trees[other].line) is some(first) {
+    // It has a partner to lose, so it's standing, and would count as isolated.
     prove depends_on(before, first, id, @limits.min_partners)
     prove before.true_partners(first, :after_removals).size > 0
     prove is_left(before, first)

@@ -105,3 +105,14 @@ pub proof fn marking_may_take_a_clone(before: Orchard, felled: TreeId, id: TreeI
 
   prove left == if is_lost { had.without(clone) } else { had }
 }
+
+pub proof fn no_tree_gains_a_partner(orchard: Orchard, felled: TreeId) {
+  require felled < orchard.trees.size
+  claim every id in 0..orchard.trees.size {
+    id == felled
+      or partner_count(orchard.marking(felled), id, :after_removals)
+        <= partner_count(orchard, id, :after_removals)
+  } by {
+    if id != felled { marking_may_take_a_clone(orchard, felled, id) }
+  }
+}
