@@ -57,8 +57,9 @@
 - It starts with the marked trees gone, and proposes one tree at a time. A candidate is a standing
   tree with a standing partner that's too close, which may be its own copy. Its burden is the exact
   sum of weight times kinship over those partners.
-- Of the candidates that aren't barred, the one with the greatest burden goes. Ties go to the clone
-  with more standing trees, and then to the tree that's first in the map. Then all are judged afresh.
+- Culled trees come first, by the rules further down. Of the other candidates that aren't barred, the
+  one with the greatest burden goes. Ties go to the clone with more standing trees, and then to the
+  tree that's first in the map. Then all are judged afresh.
 - A candidate is barred, for the first reason that applies, if felling it would leave its clone with
   fewer than `--min-copies` standing trees, leave another standing tree with fewer partners than it
   had and fewer than `--min-partners`, or make a clone dominant that wasn't just before. The reason

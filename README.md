@@ -79,12 +79,43 @@ It takes the options of `check`, and these:
 
 | Option | Default | What it does |
 |-|-|-|
+| `--cull` | | proposes this clone's standing trees first. It may be given several times |
 | `--most` | no limit | proposes at most this many trees |
 | `--min-copies` | 1 | keeps this many standing trees of each clone. An orchard of seedlings needs 0 |
 | `--save` | | writes a new map to this file, with the proposed trees marked `remove` and every other cell as it was |
 
 `plan` exits with 1 if any fault would remain, and with 0 if not. It never replaces a file: if the
 name is taken it exits with 2, and if the map can't be written, with 3.
+
+### Culling a poor clone
+With `--cull CLONE`, that clone's standing trees come first, in the map's order, whether or not they
+have close relatives. `--min-copies` doesn't apply to them, but they count toward `--most`, and
+`--save` marks them. The clone's offspring aren't culled. A name that isn't in the pedigree exits
+with 2.
+
+**Culling adds no fault either, so some of the clone may be left.** A tree is passed over while
+felling it would isolate another, or make a clone dominant. If that's still so at the end, the
+report says why:
+
+    $ ./relatives plan other-orchard --min-partners 2 --max-share 30 --cull Gran
+    12 trees: 1 dead, 1 marked for removal.
+    Limits: kinship under 1/8, at least 2 partners, at most 30% of the seed.
+
+    Further removals (4):
+      A1 (Foss)  clears 1 pair
+      A2 (Gran)  clears 0 pairs
+      C4 (Dal)   clears 1 pair
+      C3 (Aspa)  clears 2 pairs
+
+    Culled trees that must stay (1):
+      B4 (Gran)  needed by A4
+
+    Inbreeding of the seed: 5.97% without further removals, 0.00% with them.
+    4 faults without further removals, and 0 with them.
+
+Here A2 could only go once A1, which needed it, had gone. A culled tree that stays isn't a fault, so
+it doesn't change the exit code. To fell it anyway, loosen `--min-partners` or `--max-share`, or
+mark it by hand and let `check` show what that costs.
 
 ## The files
 An orchard is a folder of four CSV files, in UTF-8 with commas. The first row names the columns,
@@ -105,9 +136,9 @@ equal crop, with half of the genes its own and half from that pollen.
 
 The time depends on how many trees are in range of each other. At a spacing of 5 m, 10,000 trees
 take under a second to check if pollen reaches 30 m, 2 seconds if it reaches 100 m, and some 20 if
-it reaches them all. 100,000 trees take about 5 seconds at 30 m. `plan` takes 2 to 7 seconds for
-10,000 trees at 30 m, and about 30 for 40,000. At 100 m, 10,000 trees take 25 seconds if they're of
-25 clones, and 90 if they're seedlings.
+it reaches them all. 100,000 trees take about 5 seconds at 30 m. `plan` takes 2 to 8 seconds for
+10,000 trees at 30 m, with or without `--cull`, and about 30 for 40,000. At 100 m, 10,000 trees take
+25 seconds if they're of 25 clones, and 90 if they're seedlings.
 
 ## What's proved
 These hold for the orchard as it was read, whenever the calculation finishes:
@@ -130,7 +161,10 @@ These hold for the orchard as it was read, whenever the calculation finishes:
 - Once `check` has printed its report, it returns the exit code 0 if no fault would be there after
   the removals, and 1 if any would. The report is made from the faults that were found.
 - The removals that `plan` chooses add no fault to those present after the marked removals, and nor
-  do the first few of them. There are no more of them than `--most`.
+  do the first few of them. That includes culled trees. There are no more of them than `--most`.
+- No tree is chosen twice, and none that's dead or already marked.
+- A tree is only put among the culled trees that must stay if it's still standing, and felling it
+  after the chosen ones would add a fault.
 - Its two counts of faults are those that `check` would find after the removals, without and with
   the chosen trees marked. It returns the exit code 1 if the second is above 0, and otherwise 0.
 
@@ -149,7 +183,9 @@ Of reading the files, this much is proved, taking the rows and cells as they wer
 - The printed text: its wording and order, the percentages and distances, the removals that are
   named after "without", and all that `sources` and `kinship` do with the proved figures.
 - Which tree `plan` chooses at each turn and when it stops, `--min-copies`, the pairs that each tree
-  clears, the list of those that must stay, and the inbreeding of the seed.
+  clears, the list of close relatives that must stay, and the inbreeding of the seed.
+- That `--cull` finds the named clones' trees and puts them first, and that none that must stay is
+  left off its list.
 - That a saved map marks just the chosen trees, so that `check` on it agrees with `plan`, and that
   it's written whole or not at all.
 - That the calculations finish, how fast and in how much memory.
