@@ -141,37 +141,43 @@ it reaches them all. 100,000 trees take about 5 seconds at 30 m. `plan` takes 2 
 25 seconds if they're of 25 clones, and 90 if they're seedlings.
 
 ## What's proved
-These hold for the orchard as it was read, whenever the calculation finishes:
+The proofs are about what the program works out from the orchard that it has read, whenever it
+finishes. **That the reports and the saved map show those results rightly is only tested.**
+
+Kinship and pollen:
 - Kinship equals the textbook recurrence exactly, in lowest terms, and is the same in both directions.
 - A name finds the clone of that name and no other, and no two clones share a name.
 - A flowering period has the days from its start to its end, and no others.
 - Two trees get the weight of the first band that reaches that far, allowing half a millimeter past
   its edge, or 0 if none does.
-- The search for a tree's partners finds them all, each once. It never includes a dead tree, one
-  that's out of range, one with no flowering day in common or, after the removals, a marked one.
-- A tree's partners are counted as distinct clones, without its own.
-- A pollen source counts every copy of its clone that's a partner, and adds up their weights.
-- A clone's share of the seed adds up all its copies, as mothers and as fathers. It's never above
-  the exact share, and is less than a billionth below it.
-- `check` finds every pair of close relatives, isolated tree and dominant parent, each once, and
-  invents none. Each is rightly marked as created, left or cleared by the removals, and has the
-  right kinship, counts of partners or shares. The totals, now and after, are right too.
-- Dominance is judged by that estimated share. So a clone is never called dominant unless its exact
-  share is over the limit, and always is if it's over by a billionth or more.
-- Once `check` has printed its report, it returns the exit code 0 if no fault would be there after
-  the removals, and 1 if any would. The report is made from the faults that were found.
-- The removals that `plan` chooses add no fault to those present after the marked removals, and nor
-  do the first few of them. That includes culled trees. There are no more of them than `--most`.
-- No tree is chosen twice, and none that's dead or already marked.
-- A tree is only put among the culled trees that must stay if it's still standing, and felling it
-  after the chosen ones would add a fault.
+- All of a tree's partners are found, each once. None is dead, out of range, without a flowering day
+  in common or, after the removals, marked.
+- For `--min-partners`, each clone counts once, and the tree's own doesn't count.
+- A tree's pollen from a clone adds up the weights of all that clone's copies among its partners.
+- A clone's share of the seed adds up all its copies, as mothers and as fathers. It's an estimate
+  that's never above the exact share, and is less than a billionth below it. So a clone is only
+  called dominant if it's over the limit, and always is if it's over by a billionth or more.
+
+`check`:
+- It finds every pair of close relatives, isolated tree and dominant parent, each once, and invents
+  none. Each is rightly classed as created, left or cleared by the removals, and has the right
+  kinship, counts of partners or shares. The totals, now and after, are right too.
+- Once it has printed its report, its exit code is 1 if any fault would be there after the removals,
+  and otherwise 0.
+
+`plan`, with or without `--cull`:
+- Its removals add no fault to those left after the marked removals, even if you fell only the first
+  few. **A fault that's already there may get worse:** a dominant clone's share may grow, and culling
+  may take an isolated tree's last partner. To see that, run `check` on the saved map.
+- It chooses no more trees than `--most`, none twice, and none that's dead or already marked.
+- A culled tree is only said to have to stay if it's still standing, and felling it after the chosen
+  trees would add a fault. Each is judged alone, so it may be safe to fell several of them together.
 - Its two counts of faults are those that `check` would find after the removals, without and with
-  the chosen trees marked. It returns the exit code 1 if the second is above 0, and otherwise 0.
+  the chosen trees marked. Its exit code is 1 if the second is above 0, and otherwise 0.
+- It writes a file only with `--save`, and then prints no report unless the file was saved. The
+  program's only way of writing a file refuses a name that's taken.
 
-The program's only way of writing to a file is one that refuses a name that's taken. `plan` is proved
-to use it only with `--save`, and then to print no report unless it has succeeded.
-
-Of reading the files, this much is proved, taking the rows and cells as they were split:
+Reading the files, once they've been split into rows and cells:
 - Each row of the map gives one tree, with that row's name, clone and status. A living tree has its
   clone's flowering period, which comes from a row with that clone's name.
 - Each clone in the pedigree comes from a row, and has the mother and father that the row names.
@@ -180,10 +186,12 @@ Of reading the files, this much is proved, taking the rows and cells as they wer
 - Splitting the files into cells, and reading numbers, dates, positions, weights and options.
 - That a good file is accepted with all its pedigree and flowering rows, and that a bad one is refused.
 - Passing the files and options to the calculations, and the exit code out of the program.
-- The printed text: its wording and order, the percentages and distances, the removals that are
-  named after "without", and all that `sources` and `kinship` do with the proved figures.
+- The printed text: that every fault and removal is listed under the right heading, the wording and
+  order, the percentages and distances, the removals that are named after "without", and all that
+  `sources` and `kinship` do with the proved figures.
 - Which tree `plan` chooses at each turn and when it stops, `--min-copies`, the pairs that each tree
-  clears, the list of close relatives that must stay, and the inbreeding of the seed.
+  clears, the list of close relatives that must stay, the reason that's given for any tree that must
+  stay, and the inbreeding of the seed.
 - That `--cull` finds the named clones' trees and puts them first, and that none that must stay is
   left off its list.
 - That a saved map marks just the chosen trees, so that `check` on it agrees with `plan`, and that
