@@ -823,3 +823,35 @@ test "a clone that was dominant at first doesn't hold back a culled tree" with s
       """,
   )
 }
+
+// The clones A to D are unrelated and flower together, and pollen reaches 6 m.
+fn with_strangers(map: Str, scene: fn()) {
+  periods = ["A", "B", "C", "D"].map(clone => "{clone},2026-05-01,2026-05-20\n")
+  scenarios.run(main, autostart: false, () => {
+    write_file("o/map.csv", map)
+    write_file("o/pedigree.csv", "clone,mother,father\nA,,\nB,,\nC,,\nD,,\n")
+    write_file("o/flowering.csv", "clone,start,end\n{periods.join("")}")
+    write_file("o/weights.csv", "up_to,weight\n6,1\n")
+    scene()
+  })
+}
+
+const two_trees = "tree,clone,x,y,status\nT1,A,0,0,alive\nT2,B,6,0,alive\n"
+
+test "ditto marks are refused in every file, and don't hide a row" with scenarios {
+  (file, text) = each(
+    (
+      "map.csv",
+      "tree,clone,x,y,status,note\nT1,A,0,0,alive,leaning\nT2,B,6,0,alive,\"\nT3,B,12,0,alive,\"\n",
+    ),
+    ("pedigree.csv", "clone,origin,mother,father\nP,Hedmark,,\nA,\",P,\nB,\",P,\n"),
+    ("flowering.csv", "clone,start,end\nA,2026-05-01,2026-05-20\nB,\",2026-05-21\nC,\",2026-05-22"),
+    ("weights.csv", "up_to,weight,source\n3,1,guess\n6,1,\"\n9,1,\"\n"),
+  )
+  message = `a quote isn't closed on this line, and may be a "ditto" mark. Write the cell out`
+  with_strangers(two_trees, () => {
+    write_file("o/{file}", text)
+    expect run_command("{each("check", "plan")} o --min-partners 1 --max-share 100")
+      == refusal("{file}, line 3: {message}")
+  })
+}
