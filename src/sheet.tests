@@ -36,3 +36,50 @@ test "changing cells leaves every other as it was written" {
   expect with_cells(before, "x", Set.of(lines[1..]), "z") == after
   expect with_cells(before, "x", Set(), "z") == before
 }
+
+// What a person might type in a column of notes.
+table Note     | text: Str           | is_ditto: Bool {
+  empty        | ""                  | false
+  plain        | "leaning"           | false
+  with_comma   | "\", too\""         | false
+  quoted_quote | "\"\"\"\""          | false
+  two_lines    | "\"tall,\n, thin\"" | false
+  quote_first  | "\"\"\",\n\"\"\""   | false
+  ditto        | "\""                | true
+  padded_ditto | "\" \t\u{a0}"       | true
+}
+
+// Row n has n in the column x, and a note on each side of it. Row 0 has the headings.
+fn noted_row(n: Int, notes: [Note; 2]) -> Text {
+  "{notes[0].text},{if n == 0 { "x" } else { "{n}" }},{notes[1].text}"
+}
+
+type Notes = List<[Note; 2]> where 1 <= it.size <= 5
+
+test "whatever the notes, each row that was typed is read, or else the file is refused" (
+  notes: Notes,
+  is_from_windows: Bool,
+) {
+  (start, ending) = if is_from_windows { ("\u{feff}", "\r\n") } else { ("", "\n") }
+  typed = List.filled_by(notes.size, n => noted_row(n, notes[n]) + ending)
+  text = start + typed.join("")
+  first = notes.find_where(pair => pair.any(note => note.is_ditto)) else {
+    expect rows("f", text, ["x"]).map(row => Text(row.required("x")))
+      == List.filled_by(notes.size - 1, n => "{n + 1}")
+    return
+  }
+
+  [left, right] = notes[first]
+  if left.is_ditto and right.text.has('"') {
+    // The next quote closes the mark on its own line, which leaves the row malformed.
+    expect rows("f", text, ["x"]) fails Mistake { .. }
+  } else {
+    line = 1 + typed[..first].join("").count("\n") + left.text.count("\n")
+    _ = rows("f", text, ["x"]) catch mistake {
+      expect mistake.line == line and mistake.message.contains("ditto")
+      return
+    }
+
+    panic("the file was accepted")
+  }
+}
