@@ -34,6 +34,8 @@
 - A parent with no row in the pedigree is refused, since a misspelling would hide a relationship.
 - Names are compared exactly, apart from spaces of any kind around them. Column names and statuses
   may be in any case. Only a column that's ignored may repeat a heading.
+- Ditto marks are looked for first, in every column and in the headings, and count even if no later
+  quote closes the cell.
 - The pedigree isn't checked for names that look like slips. A row for a parent called "unknown"
   makes relatives of all its offspring, and rows for both "P1" and "p1" make two clones.
 - A dead tree needs a position and a clone in the pedigree, but no flowering period.

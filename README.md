@@ -130,6 +130,12 @@ a file elsewhere is refused.
 | flowering.csv | `clone,start,end` | a clone's first and last days in flower, as in 2026-05-17. Every clone with a living tree needs one |
 | weights.csv | `up_to,weight` | a band of distance in meters, nearest first, and the relative weight of pollen from a tree in it. No pollen comes from beyond the last |
 
+**Don't type `"` as a ditto mark.** In CSV it opens a quoted cell, which would swallow the rows as far
+as the next one. So a quoted cell is refused if it runs over more than one line and begins, spaces
+aside, with a comma or a line break. That refuses a real note that begins so, too. It doesn't catch
+a stray quote with other text after it, as in `" too`: if a later line has a quote that closes that
+cell, the rows between are still read as one note. `check`'s count of trees would show that.
+
 Two living trees are *partners* if their distance has a weight above 0 and they flower on a common
 day. A tree's pollen is shared among its partners by weight. Every tree that gets pollen bears an
 equal crop, with half of the genes its own and half from that pollen.

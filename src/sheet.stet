@@ -15,9 +15,46 @@ pub Mistake is Shown {
 pub type Row { file: Text, pub readonly line: Int, cells: Map<Text, Text> }
 
 pub fn rows(file: Str, text: Str, columns: [Str]) -> List<Row> {
+  if find_ditto(text) is some(line) {
+    message = `a quote isn't closed on this line, and may be a "ditto" mark. Write the cell out`
+    fail Mistake { file, line, message }
+  }
+
   read_rows(file, text, columns) catch csv.ParseError(e) {
     fail Mistake { file, line: e.line, message: "{e.kind.message()}" }
   }
+}
+
+// A lone quote that means "as above" opens a cell, which swallows the rows as far as the next one.
+// Returns the line of the first. The library's reader can't be asked, since it may fail further on.
+fn find_ditto(text: Str) -> Int? {
+  var rest = without_byte_order_mark(text)
+  loop {
+    (before, some(opened)) = rest.cut('"') else return none
+
+    // A quote in the middle of a cell opens nothing, and the reader refuses it.
+    if before.bytes.last() is some(byte) and byte is not ',' | '\n' { return none }
+    (cell, after) = cut_at_closing_quote(opened)
+    if may_be_ditto(cell) { return 1 + text[..text.size - opened.size].count("\n") }
+    rest = after
+  }
+}
+
+fn without_byte_order_mark(text: Str) -> Str { text.trim_prefix("\u{feff}") }
+
+// Two quotes together stand for one, and don't close the cell.
+fn cut_at_closing_quote(opened: Str) -> (Str, Str) {
+  var rest = opened
+  loop {
+    (_, some(after)) = rest.cut('"') else return (opened, "")
+    rest = after.strip_prefix("\"") else return (opened[..opened.size - after.size - 1], after)
+  }
+}
+
+// What follows a ditto mark, spaces aside, is the end of its cell.
+fn may_be_ditto(cell: Str) -> Bool {
+  (_, rest) = unicode.split_prefix_where(cell, c => c.is_space() and c is not '\r' | '\n')
+  rest.bytes.first() is some(',' | '\r' | '\n') and cell.has('\n')
 }
 
 // The library's named reader isn't used, since it refuses a repeated heading that nobody reads.

@@ -83,3 +83,11 @@ test "whatever the notes, each row that was typed is read, or else the file is r
     panic("the file was accepted")
   }
 }
+
+test "a stray quote is refused on its own line, and isn't taken for the start of a cell" {
+  expect rows("f", "x,note\n1,5\",\n2,\"a\"", ["x"]) fails Mistake {
+    line: 2,
+    message: "an unquoted cell contains a quote",
+    ..,
+  }
+}
