@@ -855,3 +855,37 @@ test "ditto marks are refused in every file, and don't hide a row" with scenario
       == refusal("{file}, line 3: {message}")
   })
 }
+
+test "a line of spaces or tabs is ignored in every file, and other quoted cells are read"
+    with scenarios {
+  map = [
+    "tree,clone,x,y,status,note",
+    "T1,A,0,0,alive,\"leaning,\nbroken top\"",
+    "   ",
+    `T2,B,6,0,alive,""""`,
+    `T3,B,12,0,alive,""""`,
+    " \t",
+    "",
+  ]
+  expected = """
+    3 trees: 0 dead, 0 marked for removal.
+    Limits: kinship under 1/8, at least 1 partner, at most 100% of the seed.
+
+    Faults (2):
+      same clone  T2 (B) and T3 (B)  kinship 1/2, 6.0 m apart
+      isolated    T3 (B)             0 partners
+
+    2 faults.
+
+    """
+  with_strangers(map.join("\n"), () => {
+    periods = "A,2026-05-01,2026-05-20\nB,2026-05-01,2026-05-20"
+    write_file("o/pedigree.csv", "clone,mother,father\n  \nA,,\nB,,\n\t\n")
+    write_file("o/flowering.csv", "clone,start,end\n  \n{periods}\n\t\n")
+    write_file("o/weights.csv", "up_to,weight\n  \n6,1\n\t\n")
+    expect run_command("check o --min-partners 1 --max-share 100")
+      == CommandResult { exit_code: 1, stdout: expected }
+    _ = run_command("plan o --min-partners 1 --max-share 100 --save new.csv")
+    expect scenarios.read_file("new.csv") == map.join("\n").replace("12,0,alive", "12,0,remove")
+  })
+}
