@@ -1,3 +1,5 @@
+import arrays
+
 table Heading | text: Str {
   empty       | ""
   space       | " "
@@ -88,6 +90,43 @@ test "a stray quote is refused on its own line, and isn't taken for the start of
   expect rows("f", "x,note\n1,5\",\n2,\"a\"", ["x"]) fails Mistake {
     line: 2,
     message: "an unquoted cell contains a quote",
+    ..,
+  }
+}
+
+table Gap | text: Str {
+  empty   | ""
+  spaces  | "  "
+  tab     | "\t"
+  mixed   | " \t\u{a0}"
+}
+
+// A file with these lines before its headings, after them, and after each of its two rows. The
+// first row's note has a line of spaces too.
+fn with_gaps(gaps: [List<Text>; 4], ending: Str, last_cell: Str) -> Text {
+  [top, second, third, bottom] = gaps
+  (top + ["x,note"] + second + ["\"1\n \n1\",a"] + third + ["{last_cell},b"] + bottom).join(ending)
+}
+
+test "lines of spaces are read as empty lines wherever they are, and are kept by a change" (
+  gaps: [List<Gap>; 4],
+  is_from_windows: Bool,
+) {
+  (start, ending) = if is_from_windows { ("\u{feff}", "\r\n") } else { ("", "\n") }
+  spaced = arrays.map(gaps, lines => lines.map(gap => Text(gap.text)))
+  emptied = arrays.map(gaps, lines => lines.map(_ => Text("")))
+  text = start + with_gaps(spaced, ending, "2")
+  found = rows("f", text, ["x"])
+  expect found == rows("f", start + with_gaps(emptied, ending, "2"), ["x"])
+  expect found.map(row => Text(row.required("x"))) == ["1\n \n1", "2"]
+  expect with_cells(text, "x", Set.of([found[1].line]), "z")
+    == start + with_gaps(spaced, ending, "z")
+}
+
+test "a line with anything but spaces still needs all its cells" {
+  expect rows("f", "x,y,z\n{each(`""`, `" "`, " , ", " 1")}\n1,2,3", ["x"]) fails Mistake {
+    line: 2,
+    message: "a row has a different number of cells than the header",
     ..,
   }
 }
