@@ -119,9 +119,10 @@ mark it by hand and let `check` show what that costs.
 
 ## The files
 An orchard is a folder of four CSV files, in UTF-8 with commas. The first row names the columns,
-and other columns are ignored. A *clone* is one genetic individual, with all its grafted copies.
-A seedling is a clone that has one tree. The program reads nothing outside the folder, so a link to
-a file elsewhere is refused.
+and other columns are ignored. So is a line that's empty or has only spaces or tabs, which `--save`
+keeps as it was. A *clone* is one genetic individual, with all its grafted copies. A seedling is a
+clone that has one tree. The program reads nothing outside the folder, so a link to a file elsewhere
+is refused.
 
 | File | Columns | Each row is |
 |-|-|-|

@@ -1,5 +1,6 @@
 // Reads a CSV file as people keep one: columns in any order and any case, spaces around cells, and
-// further columns and empty rows, which are ignored. It can also change cells in such a file.
+// further columns, empty rows and lines of spaces, which are ignored. It can also change cells in
+// such a file.
 import csv
 import unicode
 
@@ -60,7 +61,8 @@ fn may_be_ditto(cell: Str) -> Bool {
 // The library's named reader isn't used, since it refuses a repeated heading that nobody reads.
 fn read_rows(file: Str, text: Str, columns: [Str]) -> List<Row> {
   var reader = csv.reader(text, ',')
-  headings = read_headings(edit reader)
+  gaps = lines_of_spaces(text)
+  headings = read_headings(edit reader, gaps)
   var places = Map<Text, Size>()
   for column in columns {
     places[column] = headings.find_where(heading => heading == column) else {
@@ -74,7 +76,7 @@ fn read_rows(file: Str, text: Str, columns: [Str]) -> List<Row> {
   }
 
   var found = List<Row>()
-  while reader.next() {
+  while next_row(edit reader, gaps) {
     if reader.row.size != headings.size {
       fail csv.ParseError { line: reader.line, kind: :wrong_cell_count }
     }
@@ -88,8 +90,28 @@ fn read_rows(file: Str, text: Str, columns: [Str]) -> List<Row> {
   found
 }
 
-fn read_headings(edit reader: csv.Reader) -> List<Text> {
-  if reader.next() { reader.row.map(cell => unicode.trim(cell).lower_ascii()) } else { [] }
+// The numbers of the lines that have only spaces. The reader can't tell them from a quoted space.
+fn lines_of_spaces(text: Str) -> Set<Int> {
+  var found = Set<Int>()
+  for at, line in without_byte_order_mark(text).lines() {
+    if unicode.trim(line).is_empty() { found.add(at + 1) }
+  }
+
+  found
+}
+
+// Moves to the next row that doesn't begin on one of the lines in `gaps`, if there is one.
+fn next_row(edit reader: csv.Reader, gaps: Set<Int>) -> Bool {
+  while reader.next() {
+    if not gaps.has(reader.line) { return true }
+  }
+
+  false
+}
+
+fn read_headings(edit reader: csv.Reader, gaps: Set<Int>) -> List<Text> {
+  if not next_row(edit reader, gaps) { return [] }
+  reader.row.map(cell => unicode.trim(cell).lower_ascii())
 }
 
 // Returns the text with `value` in this column of the rows that begin on these lines, and all else
@@ -97,8 +119,9 @@ fn read_headings(edit reader: csv.Reader) -> List<Text> {
 pub fn with_cells(text: Str, column: Str, lines: Set<Int>, value: Str) -> Text {
   {
     var reader = csv.reader(text, ','), changes = List<csv.Change>()
-    place = read_headings(edit reader).find_where(heading => heading == column)
-      else panic("the column was read before")
+    headings = read_headings(edit reader, lines_of_spaces(text))
+    place =
+      headings.find_where(heading => heading == column) else panic("the column was read before")
     while reader.next() {
       if lines.has(reader.line) { changes.push(:set(reader.row_number, place, value)) }
     }
