@@ -889,3 +889,41 @@ test "a line of spaces or tabs is ignored in every file, and other quoted cells 
     expect scenarios.read_file("new.csv") == map.join("\n").replace("12,0,alive", "12,0,remove")
   })
 }
+
+fn kinship_of_a_and_b(rows: Str) -> CommandResult {
+  write_file("o/pedigree.csv", "clone,mother,father\n{rows}\n")
+  run_command("kinship o A B")
+}
+
+test "names that look alike are refused, and don't hide a relationship" with scenarios {
+  (name, twin) = each(("P1", "P1\u{200b}"), ("\u{c5}s", "A\u{30a}s"), ("P 1", "P\u{a0}1"))
+  likeness = "looks like \"{name}\" on line 2 of pedigree.csv, but is spelled differently"
+  with_strangers(two_trees, () => {
+    expect kinship_of_a_and_b("{name},,\nA,{name},\nB,{twin},")
+      == refusal("pedigree.csv, line 4: mother \"{twin}\" {likeness}")
+    expect kinship_of_a_and_b("{name},,\n{twin},,\nA,{name},\nB,{twin},")
+      == refusal("pedigree.csv, line 3: clone \"{twin}\" {likeness}")
+  })
+}
+
+test "names that differ in case are two clones, and a decomposed name is fine alone"
+    with scenarios {
+  with_strangers(two_trees, () => {
+    expect kinship_of_a_and_b("P1,,\np1,,\nA\u{30a}s,,\nA,P1,A\u{30a}s\nB,p1,A\u{30a}s")
+      == CommandResult { stdout: "1/8\n" }
+  })
+}
+
+test "wherever a clone is named, one that only looks like it is refused as such" with scenarios {
+  twin = "B\u{200b}"
+  likeness =
+    "clone \"{twin}\" looks like \"B\" on line 3 of pedigree.csv, but is spelled differently"
+  with_strangers(two_trees.replace("T1,A", "T1,{twin}"), () => {
+    expect run_command("check o") == refusal("map.csv, line 2: {likeness}")
+    write_file("o/map.csv", two_trees)
+    expect run_command("{each("kinship o A", "plan o --cull")} {twin}")
+      == refusal("pedigree.csv: {likeness}")
+    write_file("o/flowering.csv", "clone,start,end\n{twin},2026-05-01,2026-05-20")
+    expect run_command("check o") == refusal("flowering.csv, line 2: {likeness}")
+  })
+}
