@@ -145,3 +145,47 @@ test "two columns of notes may have the same heading" {
   expect read_pedigree("clone,note,mother,note,father\nA,tall,,straight,").clones
     == [Clone { name: "A" }]
 }
+
+// What a person sees, and four ways that each can be typed. No two of these look alike.
+table Glyph   | spellings: [Str; 4] {
+  capital     | ["P", "P\u{200b}", "\u{feff}P", "P\u{ad}"]
+  small       | ["p", "p\u{200e}", "\u{2060}p", "p\u{1}"]
+  two         | ["2", "2\u{fe0f}", "2\u{200d}", "2\u{7f}"]
+  squared     | ["\u{b2}", "\u{b2}\u{200c}", "\u{202a}\u{b2}", "\u{b2}\u{e0001}"]
+  bare        | ["A", "A\u{34f}", "\u{3164}A", "A\u{180e}"]
+  ringed      | ["\u{c5}", "A\u{30a}", "\u{212b}", "A\u{200b}\u{30a}"]
+  two_accents | ["\u{1ec7}", "e\u{323}\u{302}", "\u{ea}\u{323}", "e\u{302}\u{34f}\u{323}"]
+  spaced      | ["x y", "x\u{a0}y", "x\ty", "x\u{200b}\u{3000}y"]
+  unspaced    | ["xy", "x\u{200b}y", "x\u{ad}y", "x\u{2060}\u{2060}y"]
+}
+
+type Way = Int where 0 <= it <= 3
+
+// A name of two glyphs. It may have a space at its end, behind an invisible character.
+data Typing { ways: [Way; 2], has_hidden_space: Bool }
+
+fn Typing.of_glyphs(self, glyphs: [Glyph; 2]) -> Text {
+  end = if @has_hidden_space { " \u{200b}" } else { "" }
+  "{glyphs[0].spellings[@ways[0]]}{glyphs[1].spellings[@ways[1]]}{end}"
+}
+
+test "two names are two clones just when a person can tell them apart" (
+  seen: [Glyph; 2],
+  other: Glyph,
+  typings: [Typing; 2],
+) {
+  other_seen = each(seen, [seen[0], other], [other, seen[1]])
+  (name, twin) = (typings[0].of_glyphs(seen), typings[1].of_glyphs(other_seen))
+  both_have_rows = pedigree_mistake("{name},,\nZ,,\n{twin},,")
+  one_has_none = pedigree_mistake("{name},,\nZ,,\nY,Z,{twin}")
+  if name == twin {
+    expect both_have_rows.ends_with("is already on line 2") and one_has_none == "accepted"
+  } else if seen == other_seen {
+    for message in [both_have_rows, one_has_none] {
+      expect message.contains("looks like") and not message.contains("Add")
+      expect message.contains("line 2") and message.contains("line 4")
+    }
+  } else {
+    expect both_have_rows == "accepted" and one_has_none.contains("has no row. Add one")
+  }
+}

@@ -1,5 +1,6 @@
 // Who descends from whom, and what kinship means.
 import ./fraction { Ratio, mean_of }
+import ./names { appearance }
 
 // A genetic individual, as its position in the pedigree. All grafted copies of a tree share one.
 pub type CloneId = Size
@@ -13,6 +14,8 @@ pub type Pedigree { pub readonly clones: List<Clone> = [], ids: Map<Text, CloneI
   // Each clone is found by its own name and by no other, so no two clones share a name.
   claim every id, clone in @clones { @ids.get(clone.name) == id }
   claim every name, id in @ids { id < @clones.size and @clones[id].name == name }
+  // No two clones look alike, or a person would take one for the other.
+  claim @clones.all_distinct(clone => appearance(clone.name))
 
 fn is_before(parent: CloneId?, id: Int) -> Bool { parent is none or (parent is some(p) and p < id) }
 
