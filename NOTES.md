@@ -21,6 +21,7 @@
 8. `check` on a saved map finds as many faults after the removals as `plan` said.
 9. No existing file is ever changed.
 10. No tree is proposed twice, and none that's dead or already marked.
+11. No two clones in an accepted pedigree look alike.
 
 ## Other rules
 - Flowering comes round every year, so only the months and days of two periods are compared. A
@@ -36,8 +37,12 @@
   may be in any case. Only a column that's ignored may repeat a heading.
 - Ditto marks are looked for first, in every column and in the headings, and count even if no later
   quote closes the cell.
-- The pedigree isn't checked for names that look like slips. A row for a parent called "unknown"
-  makes relatives of all its offspring, and rows for both "P1" and "p1" make two clones.
+- In judging whether names look alike, the invisible characters are those that Unicode calls
+  ignorable by default, and the control characters. A tab or a line break is a kind of space, and a
+  space at either end doesn't count, even behind an invisible character.
+- A clone's name on the command line that only looks like one in the pedigree is refused too.
+- The pedigree isn't checked for other slips. A row for a parent called "unknown" makes relatives of
+  all its offspring.
 - A dead tree needs a position and a clone in the pedigree, but no flowering period.
 - Positions and bands are rounded to six decimal places, and a weight may have no more. Coordinates
   go up to 100,000 km either way, bands to 1,000 km and weights to 1,000,000.

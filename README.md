@@ -137,6 +137,14 @@ aside, with a comma or a line break. That refuses a real note that begins so, to
 a stray quote with other text after it, as in `" too`: if a later line has a quote that closes that
 cell, the rows between are still read as one note. `check`'s count of trees would show that.
 
+**Spell a clone's name the same way everywhere.** Two names *look alike* if they differ only by
+invisible characters, by the kind of space inside them, or by Unicode's composed and decomposed
+spellings, as of "Ås". A pedigree with rows for two such names is refused, and so is a name that only
+looks like one with a row. The message gives both lines, so copy one name over the other. No other
+likeness is noticed: `P1` and `p1` are two clones, and so are names that differ by an accent, by the
+number of spaces, by `O` for `0` or by a similar letter from another alphabet. Trees' names aren't
+checked for this.
+
 Two living trees are *partners* if their distance has a weight above 0 and they flower on a common
 day. A tree's pollen is shared among its partners by weight. Every tree that gets pollen bears an
 equal crop, with half of the genes its own and half from that pollen.
@@ -153,7 +161,7 @@ finishes. **That the reports and the saved map show those results rightly is onl
 
 Kinship and pollen:
 - Kinship equals the textbook recurrence exactly, in lowest terms, and is the same in both directions.
-- A name finds the clone of that name and no other, and no two clones share a name.
+- A name finds the clone of that name and no other, and no two clones have names that look alike.
 - A flowering period has the days from its start to its end, and no others.
 - Two trees get the weight of the first band that reaches that far, allowing half a millimeter past
   its edge, or 0 if none does.
@@ -191,6 +199,7 @@ Reading the files, once they've been split into rows and cells:
 
 ## What's only tested
 - Splitting the files into cells, and reading numbers, dates, positions, weights and options.
+- Which names look alike, and the messages that say so.
 - That a good file is accepted with all its pedigree and flowering rows, and that a bad one is refused.
 - Passing the files and options to the calculations, and the exit code out of the program.
 - The printed text: that every fault and removal is listed under the right heading, the wording and

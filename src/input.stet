@@ -2,6 +2,7 @@
 import graph
 import time { Date }
 import ./flowering { Period }
+import ./names { appearance }
 import ./orchard { Life, Tree }
 import ./pedigree { Clone, CloneId, Pedigree }
 import ./sheet { Mistake, Row }
@@ -39,14 +40,27 @@ pub fn read_pedigree(text: Str) -> Pedigree {
   var pedigree = Pedigree.new()
   for at in parents_first(rows) {
     row = rows[at]
+    name = row.required("clone")
+    if mistaken_clone(name, pedigree) is some(message) { fail row.mistake(message) }
     _ = pedigree.add(Clone {
-      name: row.required("clone"),
-      mother: row.optional("mother").map(name => added_parent(pedigree, name)),
-      father: row.optional("father").map(name => added_parent(pedigree, name)),
+      name,
+      line: row.line,
+      mother: row.optional("mother").map(parent => added_parent(pedigree, parent)),
+      father: row.optional("father").map(parent => added_parent(pedigree, parent)),
     })
   }
 
   pedigree
+}
+
+// For a name that isn't in the pedigree, says which clone it looks like, if any.
+pub fn mistaken_clone(name: Str, pedigree: Pedigree) -> Text? {
+  twin = pedigree.clones[try pedigree.find_alike(name)]
+  "clone {likeness(name, twin.name, twin.line)}"
+}
+
+fn likeness(name: Str, twin: Str, line: Int) -> Text {
+  "\"{name}\" looks like \"{twin}\" on line {line} of {pedigree_file}, but is spelled differently"
 }
 
 fn added_parent(pedigree: Pedigree, name: Str) -> CloneId {
@@ -61,8 +75,7 @@ fn parents_first(rows: [Row]) -> List<Int> {
   for at, row in rows {
     for column in ["mother", "father"] {
       name = row.optional(column) else continue
-      parent = positions.get(name)
-        else fail row.mistake("{column} \"{name}\" has no row. Add one, or leave the cell empty")
+      parent = positions.get(name) else fail row.mistake("{column} {missing_parent(name, rows)}")
       descents.push((at, parent))
     }
   }
@@ -75,6 +88,17 @@ fn parents_first(rows: [Row]) -> List<Int> {
       fail row.mistake("a clone is its own ancestor: {names.join(" comes from ")}")
     }
   }
+}
+
+// Adding a row is bad advice if the parent has one under another spelling.
+fn missing_parent(name: Str, rows: [Row]) -> Text {
+  seen = appearance(name)
+  for row in rows {
+    twin = row.required("clone")
+    if appearance(twin) == seen { return likeness(name, twin, row.line) }
+  }
+
+  "\"{name}\" has no row. Add one, or leave the cell empty"
 }
 
 spec fn describes_period(row: Row, name: Str, period: Period) -> Bool {
@@ -108,7 +132,9 @@ pub fn read_flowering(text: Str, pedigree: Pedigree) -> Map<CloneId, Period> {
 
 fn read_clone(row: Row, pedigree: Pedigree) -> CloneId {
   name = row.required("clone")
-  pedigree.find(name) else fail row.mistake("clone \"{name}\" isn't in {pedigree_file}")
+  pedigree.find(name) else fail row.mistake(
+    mistaken_clone(name, pedigree) else "clone \"{name}\" isn't in {pedigree_file}"
+  )
 }
 
 fn read_date(row: Row, column: Str) -> Date {

@@ -11,7 +11,7 @@ test "offspring may come before their parents, in a spreadsheet's export" {
   pedigree = read_pedigree(text)
   expect pedigree.clones.size == 3
   expect pedigree.clones[2]
-    == Clone { name: "C", mother: pedigree.find("A"), father: pedigree.find("B") }
+    == Clone { name: "C", line: 2, mother: pedigree.find("A"), father: pedigree.find("B") }
 }
 
 test "a name finds its own clone, and a similar name finds none" {
@@ -138,12 +138,12 @@ test "a no-break space around a name doesn't make it another clone" {
     == `pedigree.csv, line 3: clone "A" is already on line 2`
   space = each(" ", "\t", "\u{a0}", "\u{202f}", "\u{3000}")
   pedigree = read_pedigree("clone{space},mother,father\nA{space},,\nB,{space}A,{space}")
-  expect pedigree.clones == [Clone { name: "A" }, Clone { name: "B", mother: 0 }]
+  expect pedigree.clones == [Clone { name: "A", line: 2 }, Clone { name: "B", line: 3, mother: 0 }]
 }
 
 test "two columns of notes may have the same heading" {
   expect read_pedigree("clone,note,mother,note,father\nA,tall,,straight,").clones
-    == [Clone { name: "A" }]
+    == [Clone { name: "A", line: 2 }]
 }
 
 // What a person sees, and four ways that each can be typed. No two of these look alike.

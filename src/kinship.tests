@@ -2,7 +2,10 @@ import ./pedigree { Clone }
 
 fn pedigree_of(parents: [(CloneId?, CloneId?)]) -> Pedigree {
   var pedigree = Pedigree.new()
-  for id, (mother, father) in parents { _ = pedigree.add(Clone { name: "c{id}", mother, father }) }
+  for id, (mother, father) in parents {
+    _ = pedigree.add(Clone { name: "c{id}", line: id + 2, mother, father })
+  }
+
   pedigree
 }
 

@@ -158,10 +158,11 @@ fn show_sources(folder: Path, names: [Text]) -> u8 {
 }
 
 fn find_clone(pedigree: Pedigree, name: Str) -> CloneId {
-  pedigree.find(unicode.trim(name)) else fail Mistake {
+  wanted = unicode.trim(name)
+  pedigree.find(wanted) else fail Mistake {
     file: input.pedigree_file,
     line: none,
-    message: "there's no clone \"{name}\"",
+    message: input.mistaken_clone(wanted, pedigree) else "there's no clone \"{name}\"",
   }
 }
 

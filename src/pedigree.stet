@@ -5,15 +5,16 @@ import ./names { appearance }
 // A genetic individual, as its position in the pedigree. All grafted copies of a tree share one.
 pub type CloneId = Size
 
-// A parent that's none is unknown, and is taken to be related to nobody.
-pub data Clone { name: Text, mother: CloneId? = none, father: CloneId? = none }
+// `line` is the clone's line in the pedigree. A parent that's none is unknown, and is taken to be
+// related to nobody.
+pub data Clone { name: Text, line: Int, mother: CloneId? = none, father: CloneId? = none }
 
-// Parents come before their offspring, so no clone is its own ancestor.
+// Parents come before their offspring, so no clone is its own ancestor. The keys of `ids` are the
+// names' appearances.
 pub type Pedigree { pub readonly clones: List<Clone> = [], ids: Map<Text, CloneId> = Map() }
   claim every id, clone in @clones { is_before(clone.mother, id) and is_before(clone.father, id) }
-  // Each clone is found by its own name and by no other, so no two clones share a name.
-  claim every id, clone in @clones { @ids.get(clone.name) == id }
-  claim every name, id in @ids { id < @clones.size and @clones[id].name == name }
+  claim every id, clone in @clones { @ids.get(appearance(clone.name)) == id }
+  claim every seen, id in @ids { id < @clones.size and appearance(@clones[id].name) == seen }
   // No two clones look alike, or a person would take one for the other.
   claim @clones.all_distinct(clone => appearance(clone.name))
 
@@ -23,11 +24,11 @@ pub fn Pedigree.new() -> Pedigree { Pedigree {} }
 
 pub fn Pedigree.add(edit self, take clone: Clone) -> CloneId {
   require is_before(clone.mother, @clones.size), is_before(clone.father, @clones.size)
-  require not @ids.has(clone.name)
+  proved require @find_alike(clone.name) is none
   claim result == old @clones.size and @clones == old @clones + [old clone]
 
   id = @clones.size
-  @ids[clone.name] = id
+  @ids[appearance(clone.name)] = id
   @clones.push(clone)
   id
 }
@@ -36,7 +37,18 @@ pub fn Pedigree.find(self, name: Str) -> CloneId? {
   claim if result is some(id) { id < @clones.size }
   claim every id, clone in @clones { (result == id) == (clone.name == name) }
 
-  @ids.get(name)
+  id = try @find_alike(name)
+  if @clones[id].name == name { id } else { none }
+}
+
+// Finds the clone that has this name, or one that looks like it.
+pub fn Pedigree.find_alike(self, name: Str) -> CloneId? {
+  claim if result is some(id) { id < @clones.size }
+  claim every id, clone in @clones {
+    (result == id) == (appearance(clone.name) == appearance(name))
+  }
+
+  @ids.get(appearance(name))
 }
 
 pub spec fn Pedigree.is_parent(self, id: CloneId) -> Bool {
