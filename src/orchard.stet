@@ -1,7 +1,7 @@
 // The planting map, and which of its trees can pollinate each other.
 import ./flowering { Day, Period }
 import ./pedigree { CloneId }
-import ./weighting { Position, Weight, Weighting, is_within }
+import ./weighting { Position, Weight, Weighting, are_within, is_within }
 
 pub type Life = dead | alive(Period)
 
@@ -118,6 +118,21 @@ pub fn Orchard.partners(self, id: TreeId, stage: Stage) -> List<TreeId> {
   var found = List<TreeId>()
   for other in west..east {
     if @are_partners(id, other, stage) { found.push(other) }
+  }
+
+  found
+}
+
+// Returns the trees that are near enough to be this one's partners, or theirs. Going through the
+// partners to find just those would take thousands of times as long where pollen carries far.
+pub fn Orchard.within_twice_the_range(self, id: TreeId) -> List<TreeId> {
+  here = @trees[id].position
+  distance = 2 * @weighting.range_above_zero()
+  west = @trees.partition_point(tree => tree.position.x < here.x - distance)
+  east = @trees.partition_point(tree => tree.position.x <= here.x + distance)
+  var found = List<TreeId>()
+  for other in west..east {
+    if are_within(here, @trees[other].position, distance) { found.push(other) }
   }
 
   found

@@ -221,10 +221,8 @@ fn Planner.fell(edit self, id: TreeId, edit kinships: Kinships) {
     burden.sum = burden.sum.minus(load) else panic("a pair weighs the same on both its trees")
   }
 
-  for partner in @stand.partners(id) {
-    @memos[partner].changes.clear()
-    for other in @stand.partners(partner) { @memos[other].changes.clear() }
-  }
+  // This changes its partners' pollen, and so what felling one of their partners would do.
+  for other in @stand.orchard.within_twice_the_range(id) { @memos[other].changes.clear() }
 
   @burdens[id] = Burden {}
   @copies[@stand.orchard.trees[id].clone] -= 1

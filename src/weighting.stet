@@ -31,6 +31,11 @@ pub data Weighting { bands: List<Band> }
 // No pollen travels farther than this.
 pub fn Weighting.range(self) -> Meters { @bands[@bands.size - 1].reach() }
 
+// The same, but leaving out any last bands that have no weight.
+pub fn Weighting.range_above_zero(self) -> Meters {
+  @bands.last_where(band => band.weight > 0)?.reach() else 0
+}
+
 pub fn Weighting.between(self, a: Position, b: Position) -> Weight {
   // It's the weight of the first band that reaches that far, to half a millimeter, or else 0.
   claim result == (@bands.first_where(band => is_within(a, b, band.up_to + 0.0005))?.weight else 0)
@@ -41,6 +46,10 @@ pub fn Weighting.between(self, a: Position, b: Position) -> Weight {
 
   // This runs for every pair of partners, so a long table is searched by halves.
   @bands[@bands.partition_point(band => squared > square(band.reach().units))].weight
+}
+
+pub fn are_within(a: Position, b: Position, distance: Meters) -> Bool {
+  squared_micrometers(a, b) <= square(distance.units)
 }
 
 // For display only, since it's rounded.
