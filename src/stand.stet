@@ -14,16 +14,27 @@ import ./seed {
 }
 
 // The pollen that a tree gets from its standing partners. The weights are in millionths, and
-// `other_clones` is its number of partners as `check` counts them.
-data Supply { partners: List<TreeId>, by_clone: Map<CloneId, Int>, total: Int, other_clones: Int }
+// `other_clones` is its number of partners as `check` counts them. `first_partners` keeps those
+// that have been felled since, as taking a tree out of thousands of long lists would be slow.
+data Supply {
+  first_partners: List<TreeId>,
+  by_clone: Map<CloneId, Int>,
+  total: Int,
+  other_clones: Int,
+}
 
 spec fn Supply.is_that_of(self, orchard: Orchard, id: Int) -> Bool {
-  @partners == orchard.true_partners(id, :after_removals)
+  every other in @first_partners { other < orchard.trees.size }
+    and unmarked(orchard, @first_partners) == orchard.true_partners(id, :after_removals)
     and @total == all_pollen(orchard, id, :after_removals)
     and @other_clones == partner_count(orchard, id, :after_removals)
     and every clone: CloneId {
       @from(clone) == pollen_from(orchard, id, clone, :after_removals)
     }
+}
+
+spec fn unmarked(orchard: Orchard, trees: [Int]) -> [Int] {
+  trees.filter(id => 0 <= id < orchard.trees.size and not orchard.trees[id].is_marked)
 }
 
 // The seed crop, counted as `seed.crop` counts it. It's a list, since it's often copied.
@@ -79,7 +90,7 @@ fn supply_of(orchard: Orchard, id: TreeId) -> Supply {
   partners = orchard.partners(id, :after_removals)
   proof search_is_exact(orchard, id, :after_removals, partners)
   Supply {
-    partners,
+    first_partners: partners,
     by_clone,
     total: pollen.total_weight(sources).units,
     other_clones: pollen.partner_clones(orchard, id, :after_removals).size,
@@ -88,7 +99,11 @@ fn supply_of(orchard: Orchard, id: TreeId) -> Supply {
 
 fn Supply.from(self, clone: CloneId) -> Int { @by_clone.get(clone) else 0 }
 
-pub fn Stand.partners(self, id: TreeId) -> [TreeId] { @supplies[id].partners }
+pub fn Stand.partners(self, id: TreeId) -> List<TreeId> {
+  claim result == @orchard.true_partners(id, :after_removals)
+
+  @supplies[id].first_partners.filter(other => not @orchard.trees[other].is_marked)
+}
 
 // The tree's number of partners, as `check` counts them.
 pub fn Stand.other_clones(self, id: TreeId) -> Int {
@@ -271,7 +286,7 @@ pub fn Stand.fell(edit self, felled: TreeId) {
   claim @orchard == before.marking(felled) and @crop.parentages.size == old @crop.parentages.size
 
   @crop = @crop_without(felled)
-  partners = copy @supplies[felled].partners
+  partners = @partners(felled)
   for at, id in partners {
     invariant @supplies.size == before.trees.size
     invariant every other, supply in @supplies {
@@ -296,7 +311,7 @@ pub fn Stand.fell(edit self, felled: TreeId) {
   }
 
   proof marking_takes_one_partner(before, felled, felled)
-  @supplies[felled] = Supply { partners: [], by_clone: Map(), total: 0, other_clones: 0 }
+  @supplies[felled] = Supply { first_partners: [], by_clone: Map(), total: 0, other_clones: 0 }
   @orchard = @orchard.marking(felled)
 }
 
@@ -308,19 +323,13 @@ fn Supply.lose(edit self, orchard: Orchard, id: TreeId, felled: TreeId) {
 
   if @would_lose_clone(orchard, id, felled) { @other_clones -= 1 }
   (clone, lost) = (orchard.trees[felled].clone, orchard.weight(id, felled).units)
-  @partners.retain(other => other != felled)
   @total -= lost
   left = @from(clone) - lost
   if left > 0 { @by_clone[clone] = left } else { _ = @by_clone.swap_remove(clone) }
 
   proof pollen_is_at_stake(orchard, felled, id)
   proof marking_takes_one_partner(orchard, felled, id)
-  proof filter_same(
-    orchard.true_partners(id, :after_removals),
-    other => other != felled,
-    other => id != felled and other != felled,
-  )
-  prove @partners == orchard.true_partners(id, :after_removals).filter(other => other != felled)
+  proof marking_drops_one(orchard, felled, id, @first_partners)
   proof marking_may_take_a_clone(orchard, felled, id)
   proof marking_takes_its_pollen(orchard, felled, id, clone)
   prove every each: CloneId {

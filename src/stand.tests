@@ -12,7 +12,11 @@ test "after each felling, what's kept is what would be worked out afresh" (
   for id in fellings {
     stand.fell(id)
     expect stand.orchard.trees[id].is_marked
-    expect stand == Stand(stand.orchard, pedigree.clones.size)
+    fresh = Stand(stand.orchard, pedigree.clones.size)
+    expect stand.crop == fresh.crop
+    for at, supply in stand.supplies {
+      expect Supply { ..supply, first_partners: stand.partners(at) } == fresh.supplies[at]
+    }
   }
 }
 
