@@ -88,10 +88,10 @@ pub fn propose(
       if is_left(planner.stand.orchard, id) { is_left(orchard, id) }
     }
 
-    tree = planner.next_to_fell(kinships.pedigree) else break
+    (tree, crop) = planner.next_to_fell(kinships.pedigree) else break
     removals.push(Removal { tree, pairs: planner.burdens[tree].pairs })
     proof no_tree_gains_a_partner(planner.stand.orchard, tree)
-    planner.fell(tree, edit kinships)
+    planner.fell(tree, crop, edit kinships)
   }
 
   left = orchard.in_map_order().filter(tree => planner.is_unwanted(tree))
@@ -208,8 +208,9 @@ fn Planner.close_partners(self, id: TreeId, edit kinships: Kinships) -> List<(Tr
   })
 }
 
-fn Planner.fell(edit self, id: TreeId, edit kinships: Kinships) {
+fn Planner.fell(edit self, id: TreeId, take crop: Tally, edit kinships: Kinships) {
   require id < @stand.orchard.trees.size
+  proved require crop.is_that_of(@stand.orchard.marking(id))
   claim identical(kinships.pedigree, (old kinships).pedigree)
   claim @stand.orchard == (old @stand.orchard).marking(id) and @limits == old @limits
   claim @stand.crop.parentages.size == old @stand.crop.parentages.size
@@ -226,7 +227,7 @@ fn Planner.fell(edit self, id: TreeId, edit kinships: Kinships) {
 
   @burdens[id] = Burden {}
   @copies[@stand.orchard.trees[id].clone] -= 1
-  @stand.fell(id)
+  @stand.fell(id, crop)
 }
 
 fn Planner.is_candidate(self, id: TreeId) -> Bool { @burdens[id].pairs > 0 }
@@ -250,17 +251,26 @@ fn Planner.goes_before(self, a: TreeId, b: TreeId) -> Bool {
 }
 
 // Once a clone is at its limit, thousands of trees can be barred at every turn. Judging them all in
-// full would take hours, so a quick test passes over most. A tree only goes once `bar` allows it.
-fn Planner.next_to_fell(edit self, pedigree: Pedigree) -> TreeId? {
+// full would take hours, so a quick test passes over most. A tree only goes once `judge` allows
+// it, and is returned with the crop that it would leave.
+fn Planner.next_to_fell(edit self, pedigree: Pedigree) -> (TreeId, Tally)? {
   require @stand.crop.parentages.size == pedigree.clones.size
   proved require @is_on_course(pedigree)
   claim identical(@stand, old @stand) and @limits == old @limits
   claim @first_orchard == old @first_orchard and @first_crop == old @first_crop
-  claim if result is some(id) { is_left(@stand.orchard, id) and @can_spare(id, pedigree) }
+  claim if result is some((id, crop)) {
+    is_left(@stand.orchard, id)
+      and @can_spare(id, pedigree)
+      and crop.is_that_of(@stand.orchard.marking(id))
+  }
 
   loop {
     id = try @first_not_plainly_barred()
-    bar = @bar(id, pedigree) else return id
+    bar = match @judge(id, pedigree) {
+      :allowed(crop) => return (id, crop)
+      :barred(reason) => reason
+    }
+
     @memos[id].bar = bar
     if bar is :would_make_dominant(clone) { @suspect = clone }
   }
@@ -324,27 +334,39 @@ fn Planner.barred(self, trees: [TreeId], pedigree: Pedigree) -> List<Barred> {
     trees.has(kept.tree) and not (@is_culled[kept.tree] and @can_spare(kept.tree, pedigree))
   }
 
-  trees.filter_map(tree => @bar(tree, pedigree).map(bar => Barred { tree, bar }))
+  trees.filter_map(tree => if @judge(tree, pedigree) is :barred(bar) {
+    Barred { tree, bar }
+  } else {
+    none
+  })
 }
 
-// Returns the first reason why the tree can't be felled, if there is one.
-fn Planner.bar(self, id: TreeId, pedigree: Pedigree) -> Bar? {
+// The first reason why a tree can't be felled, or else the crop that felling it would leave.
+type Verdict = barred(Bar) | allowed(Tally)
+
+fn Planner.judge(self, id: TreeId, pedigree: Pedigree) -> Verdict {
   require id < @stand.orchard.trees.size, @stand.crop.parentages.size == pedigree.clones.size
   proved require @is_on_course(pedigree)
   spec before = @stand.orchard
-  claim if result is none { @can_spare(id, pedigree) }
-  claim if result is none and not @is_culled[id] {
+  claim if result is :allowed(crop) {
+    @can_spare(id, pedigree) and crop.is_that_of(before.marking(id))
+  }
+
+  claim if result is :allowed(_) and not @is_culled[id] {
     adds_no_fault(before, before.marking(id), pedigree, @limits)
   }
 
   // Nothing holds back a culled tree but a fault that felling it would add.
-  claim if @is_culled[id] and @can_spare(id, pedigree) { result is none }
+  claim if @is_culled[id] and @can_spare(id, pedigree) { result is :allowed(_) }
 
   // No tree is said to be needed, and no clone to become dominant, unless it's so.
-  claim if result is some(:needed_by(other)) { depends_on(before, other, id, @limits.min_partners) }
-  claim if result is some(:would_make_dominant(clone)) { tips(before, id, clone, @limits) }
+  claim if result is :barred(:needed_by(other)) {
+    depends_on(before, other, id, @limits.min_partners)
+  }
 
-  if @has_too_few_copies(id) { return :too_few_copies }
+  claim if result is :barred(:would_make_dominant(clone)) { tips(before, id, clone, @limits) }
+
+  if @has_too_few_copies(id) { return :barred(:too_few_copies) }
 
   // A tree that's isolated already gains no fault, so it can't hold back a culled one.
   dependents = @stand.dependents(id, @limits.min_partners)
@@ -354,7 +376,7 @@ fn Planner.bar(self, id: TreeId, pedigree: Pedigree) -> Bar? {
     prove depends_on(before, first, id, @limits.min_partners)
     prove before.true_partners(first, :after_removals).size > 0
     prove is_left(before, first)
-    return :needed_by(first)
+    return :barred(:needed_by(first))
   }
 
   after = @stand.crop_without(id)
@@ -371,5 +393,6 @@ fn Planner.bar(self, id: TreeId, pedigree: Pedigree) -> Bar? {
     if @becomes_dominant(id, clone, after.share(clone)) { tipped.push(clone) }
   }
 
-  :would_make_dominant(try tipped.min_by(clone => pedigree.clones[clone].name[..]))
+  first = tipped.min_by(clone => pedigree.clones[clone].name[..]) else return :allowed(after)
+  :barred(:would_make_dominant(first))
 }

@@ -98,12 +98,13 @@ test "at every turn, what's remembered gives the choice that judging afresh woul
       first_crop,
     }
 
-    var allowed =
-      orchard.in_map_order().filter(id => fresh.is_unwanted(id) and fresh.bar(id, pedigree) is none)
+    var allowed = orchard.in_map_order()
+      .filter(id => fresh.is_unwanted(id) and fresh.judge(id, pedigree) is :allowed(_))
     allowed.sort_with((a, b) => fresh.goes_before(a, b))
     chosen = planner.next_to_fell(pedigree)
-    expect chosen == allowed.first()
-    planner.fell(chosen else break, edit kinships)
+    expect chosen?.0 == allowed.first()
+    (tree, crop) = chosen else break
+    planner.fell(tree, crop, edit kinships)
     for id, memo in planner.memos {
       if not planner.is_unwanted(id) { continue }
       expect memo.changes.all((clone, change) => change == planner.stand.change_without(id, clone))

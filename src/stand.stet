@@ -280,12 +280,14 @@ fn Change.count(edit self, sign: Int, is_mother: Bool, weight: Int, total: Int) 
   @total += sign * 2 * seeds_per_tree
 }
 
-pub fn Stand.fell(edit self, felled: TreeId) {
-  require felled < @orchard.trees.size
+// `crop` is what `crop_without` gave, which is too much work to repeat.
+pub fn Stand.fell(edit self, felled: TreeId, take crop: Tally) {
+  require felled < @orchard.trees.size, crop.parentages.size == @crop.parentages.size
+  proved require crop.is_that_of(@orchard.marking(felled))
   spec before = old @orchard
   claim @orchard == before.marking(felled) and @crop.parentages.size == old @crop.parentages.size
 
-  @crop = @crop_without(felled)
+  @crop = crop
   partners = @partners(felled)
   for at, id in partners {
     invariant @supplies.size == before.trees.size

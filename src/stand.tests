@@ -10,7 +10,7 @@ test "after each felling, what's kept is what would be worked out afresh" (
   (pedigree, orchard) = read_world(world)
   var stand = Stand(orchard, pedigree.clones.size)
   for id in fellings {
-    stand.fell(id)
+    stand.fell(id, stand.crop_without(id))
     expect stand.orchard.trees[id].is_marked
     fresh = Stand(stand.orchard, pedigree.clones.size)
     expect stand.crop == fresh.crop
