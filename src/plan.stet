@@ -200,10 +200,16 @@ fn Planner.new(
 fn Planner.close_partners(self, id: TreeId, edit kinships: Kinships) -> List<(TreeId, Fraction)> {
   claim identical(kinships.pedigree, (old kinships).pedigree)
 
+  // Thousands of partners may be copies of a few clones, so each clone is only judged once.
   orchard = @stand.orchard
+  var close = Map<CloneId, Fraction>()
+  for clone in @stand.source_clones(id) {
+    kinship = kinships.between(orchard.trees[id].clone, clone)
+    if @limits.close.is_too_close(kinship) { close[clone] = kinship }
+  }
+
   @stand.partners(id).filter_map(other => {
-    kinship = kinships.between(orchard.trees[id].clone, orchard.trees[other].clone)
-    if not @limits.close.is_too_close(kinship) { return none }
+    kinship = try close.get(orchard.trees[other].clone)
     (other, kinship.times(u64(orchard.weight(id, other).units)))
   })
 }

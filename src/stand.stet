@@ -105,6 +105,9 @@ pub fn Stand.partners(self, id: TreeId) -> List<TreeId> {
   @supplies[id].first_partners.filter(other => not @orchard.trees[other].is_marked)
 }
 
+// The clones of the tree's partners.
+pub fn Stand.source_clones(self, id: TreeId) -> List<CloneId> { @supplies[id].by_clone.keys() }
+
 // The tree's number of partners, as `check` counts them.
 pub fn Stand.other_clones(self, id: TreeId) -> Int {
   claim result == partner_count(@orchard, id, :after_removals)
