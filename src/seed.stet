@@ -127,6 +127,8 @@ pub fn crop(orchard: Orchard, stage: Stage) -> Crop {
 pub fn fathered(weight: Int, total: Int) -> Int {
   claim if total > 0 and weight >= 0 { result == seeds_per_tree * weight / total }
 
+  // `plan` may ask billions of times, and plain division is quicker where the product fits.
+  if seeds_per_tree.checked_mul(weight) is some(product) { return product / total }
   seeds_per_tree.mul_div(weight, total, :down)
     else panic("a source has no more than all the pollen")
 }

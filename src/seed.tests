@@ -32,3 +32,9 @@ test "a tree that gets no pollen bears no seed" {
   expect row_crop([0, 1, 2, 3], :after_removals).share(0).part == 0
   expect is_share(row_crop([0, 1, 2, 3], :after_removals).share(2), 1, 2)
 }
+
+test "a father's seeds are rounded down alike, whether its weight is small or huge" {
+  weight = each(1, 9_223_372_036, 9_223_372_037, 1_000_000_000_000_000)
+  expect fathered(2 * weight, 3 * weight) == 666_666_666
+  expect fathered(weight, 3 * weight) == 333_333_333
+}

@@ -44,7 +44,10 @@ pub fn Weighting.between(self, a: Position, b: Position) -> Weight {
   squared = squared_micrometers(a, b)
   if squared > square(@range().units) { return 0 }  // Most pairs are out of range.
 
-  // This runs for every pair of partners, so a long table is searched by halves.
+  // This runs for every pair of partners. Where pollen carries far, most are in the last band, so
+  // that's tried first. A long table is then searched by halves.
+  last = @bands.size - 1
+  if last > 0 and squared > square(@bands[last - 1].reach().units) { return @bands[last].weight }
   @bands[@bands.partition_point(band => squared > square(band.reach().units))].weight
 }
 
