@@ -290,8 +290,8 @@ pub fn Stand.fell(edit self, felled: TreeId, take crop: Tally) {
   spec before = old @orchard
   claim @orchard == before.marking(felled) and @crop.parentages.size == old @crop.parentages.size
 
-  @crop = crop
   partners = @partners(felled)
+  @crop = crop
   for at, id in partners {
     invariant @supplies.size == before.trees.size
     invariant every other, supply in @supplies {
