@@ -927,3 +927,52 @@ test "wherever a clone is named, one that only looks like it is refused as such"
     expect run_command("check o") == refusal("flowering.csv, line 2: {likeness}")
   })
 }
+
+// Two pairs of trees stand far apart. T2 is of this clone.
+fn with_two_pairs(second: Str, scene: fn()) {
+  rows = "T1,A,0,0,alive\nT2,{second},6,0,alive\nT3,C,50,0,alive\nT4,D,56,0,alive\n"
+  with_strangers("tree,clone,x,y,status\n{rows}", scene)
+}
+
+test "plan lists the faults that culling would worsen" with scenarios {
+  expected = """
+    4 trees: 0 dead, 0 marked for removal.
+    Limits: kinship under 1/8, at least 3 partners, at most 20% of the seed.
+
+    Further removals (1):
+      T1 (A)  clears 0 pairs
+
+    Faults that the further removals would worsen (3):
+      isolated  T2 (B)  1 partner without them, 0 with them
+      dominant  C       25.00% of the seed without them, 50.00% with them
+      dominant  D       25.00% of the seed without them, 50.00% with them
+
+    Inbreeding of the seed: 0.00% without further removals, 0.00% with them.
+    8 faults without further removals, and 5 with them.
+
+    """
+  with_two_pairs("B", () => {
+    expect run_command("plan o --cull A") == CommandResult { exit_code: 1, stdout: expected }
+  })
+}
+
+test "plan lists the faults that parting two copies would worsen" with scenarios {
+  expected = """
+    4 trees: 0 dead, 0 marked for removal.
+    Limits: kinship under 1/8, at least 3 partners, at most 20% of the seed.
+
+    Further removals (1):
+      T1 (A)  clears 1 pair
+
+    Faults that the further removals would worsen (2):
+      dominant  C  25.00% of the seed without them, 50.00% with them
+      dominant  D  25.00% of the seed without them, 50.00% with them
+
+    Inbreeding of the seed: 25.00% without further removals, 0.00% with them.
+    8 faults without further removals, and 5 with them.
+
+    """
+  with_two_pairs("A", () => {
+    expect run_command("plan o") == CommandResult { exit_code: 1, stdout: expected }
+  })
+}
