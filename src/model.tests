@@ -359,10 +359,37 @@ pub fn World.plan(self, request: Request) -> (Text, World) {
     text.add("\nClose relatives that must stay ({kept.size}):\n{table_of(kept, left_columns: 2)}")
   }
 
+  worse = @worsened_rows(after)
+  if not worse.is_empty() {
+    text.add("\nFaults that the further removals would worsen ({worse.size}):\n")
+    text.add(table_of(worse, left_columns: 3))
+  }
+
   text.add("\nInbreeding of the seed: {@printed_inbreeding()} without further removals, ")
   text.add("{after.printed_inbreeding()} with them.\n")
   text.add("{plural(@faults(true).size, "fault")} without further removals, ")
   (text + "and {after.faults(true).size} with them.\n", after)
+}
+
+// The rows for the faults that both orchards have after their removals, and are worse in `after`.
+fn World.worsened_rows(self, after: World) -> List<List<Text>> {
+  in_both = @faults(true).filter(fault => after.faults(true).has(fault))
+  var rows = List<List<Text>>()
+  for at in places {
+    (had, left) = (@partners(at, true).size, after.partners(at, true).size)
+    if in_both.has("isolated {tree_name(at)}") and left < had {
+      rows.push(["isolated", @label(at), "{plural(had, "partner")} without them, {left} with them"])
+    }
+  }
+
+  for clone in clones {
+    (was, will_be) = (@printed_share(clone, true), after.printed_share(clone, true))
+    if in_both.has("dominant C{clone}") and will_be.pad_start(7) > was.pad_start(7) {
+      rows.push(["dominant", "C{clone}", "{was} of the seed without them, {will_be} with them"])
+    }
+  }
+
+  rows
 }
 
 // The printed figure is the estimate, in which each tree's average is in whole billionths.
