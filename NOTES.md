@@ -22,6 +22,7 @@
 9. No existing file is ever changed.
 10. No tree is proposed twice, and none that's dead or already marked.
 11. No two clones in an accepted pedigree look alike.
+12. `plan` lists every fault that its removals worsen.
 
 ## Other rules
 - Flowering comes round every year, so only the months and days of two periods are compared. A
@@ -73,6 +74,8 @@
   names the first such tree in the map, or the first such clone by name.
 - A candidate that could go, but is left by `--most`, isn't listed as one that must stay. Its pairs
   are counted among the faults that remain, and `check` lists them.
+- Worsened faults are listed with the isolated trees first, in the map's order, and then the dominant
+  clones by name. They don't affect which trees are proposed, the totals or the exit code.
 - The inbreeding of the seed is the mean, over the trees that get pollen, of each one's kinship with
   all its partners, averaged by weight. It's 0 if none gets pollen, and is estimated from below to
   within a billionth.

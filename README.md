@@ -75,6 +75,17 @@ are too close. It passes over one whose felling would leave too few copies of it
 a partner that it needs, or make a clone dominant. So you can stop anywhere in the list, and have
 added no fault. **It doesn't promise the fewest removals.** NOTES.md has the exact rules.
 
+**A fault that's already there may get worse.** If so, the report lists it just before the inbreeding:
+
+    Faults that the further removals would worsen (3):
+      isolated  T2 (B)  1 partner without them, 0 with them
+      dominant  C       25.00% of the seed without them, 50.00% with them
+      dominant  D       25.00% of the seed without them, 50.00% with them
+
+That compares the orchard after the marked removals with the orchard after all the proposed ones. It
+has the trees that are isolated in both and have fewer partners, and the clones that are dominant in
+both and whose printed share rises. To see what only the first few would do, use `--most`.
+
 It takes the options of `check`, and these:
 
 | Option | Default | What it does |
@@ -182,8 +193,10 @@ Kinship and pollen:
 
 `plan`, with or without `--cull`:
 - Its removals add no fault to those left after the marked removals, even if you fell only the first
-  few. **A fault that's already there may get worse:** a dominant clone's share may grow, and culling
-  may take an isolated tree's last partner. To see that, run `check` on the saved map.
+  few.
+- It finds every isolated tree that all its removals leave with fewer partners, and every dominant
+  clone whose share they raise, to the nearest 0.01%. Each is found once, with the right figures,
+  and none is invented.
 - It chooses no more trees than `--most`, none twice, and none that's dead or already marked.
 - A culled tree is only said to have to stay if it's still standing, and felling it after the chosen
   trees would add a fault. Each is judged alone, so it may be safe to fell several of them together.

@@ -308,7 +308,7 @@ fn relatives_of(
 // A tree with too few partners. They're counted as clones, now and after the removals.
 pub data Isolated { tree: TreeId, partners_now: Size, partners_after: Size, effect: Effect }
 
-spec fn is_isolated(orchard: Orchard, min_partners: Int, id: Int, stage: Stage) -> Bool {
+pub spec fn is_isolated(orchard: Orchard, min_partners: Int, id: Int, stage: Stage) -> Bool {
   0 <= id < orchard.trees.size
     and orchard.trees[id].life is not :dead
     and (stage is :now or not orchard.trees[id].is_marked)

@@ -73,3 +73,17 @@ pub fn exceeds(share: Share, limit: Percent) -> Bool {
 
   i128(share.part) * Percent(100).units > i128(share.whole) * limit.units
 }
+
+// A share in hundredths of a percent, with a half rounded up.
+pub spec fn printed_hundredths(share: Ratio) -> Int {
+  if share.bottom <= 0 { 0 } else { (20_000 * share.top + share.bottom) / (2 * share.bottom) }
+}
+
+// The share as it's printed.
+pub fn rounded_percent(share: Share) -> Hundredths {
+  claim result.units == printed_hundredths(share.ratio())
+
+  if share.part == 0 { return 0 }
+  Percent(100).mul_div(share.part, share.whole, :half_up)
+    else panic("a part is no more than the whole")
+}

@@ -803,6 +803,8 @@ test "a tree that's isolated already doesn't hold back a culled one" with scenar
     """
       Further removals (1):
         T1 (Foss)  clears 0 pairs
+      Faults that the further removals would worsen (1):
+        isolated  T2 (Eide)  1 partner without them, 0 with them
       """,
   )
 }
@@ -820,6 +822,8 @@ test "a clone that was dominant at first doesn't hold back a culled tree" with s
       Further removals (2):
         T1 (Foss)  clears 0 pairs
         T3 (Foss)  clears 0 pairs
+      Faults that the further removals would worsen (1):
+        dominant  Eide  37.50% of the seed without them, 50.00% with them
       """,
   )
 }
@@ -974,5 +978,20 @@ test "plan lists the faults that parting two copies would worsen" with scenarios
     """
   with_two_pairs("A", () => {
     expect run_command("plan o") == CommandResult { exit_code: 1, stdout: expected }
+  })
+}
+
+// A trace of pollen between the two copies of B keeps A just under half the seed, until T2 goes.
+test "a dominant clone is only listed as worse if its printed share rises" with scenarios {
+  (trace, listed) = each(
+    ("0.0001", ""),
+    ("0.001", "  dominant  A  49.98% of the seed without them, 50.00% with them"),
+  )
+  rows = "T1,A,0,0,alive\nT2,B,1,0,alive\nT3,B,4,0,alive\nT4,A,5,0,alive"
+  with_strangers("tree,clone,x,y,status\n{rows}", () => {
+    write_file("o/weights.csv", "up_to,weight\n1,1\n3,{trace}")
+    planned = run_command("plan o --min-partners 0 --max-share 40").stdout
+    expect planned.contains("Further removals (1):\n  T2 (B)")
+    expect planned.lines().filter(line => line.contains("dominant")).join("\n") == listed
   })
 }

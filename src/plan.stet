@@ -9,6 +9,7 @@ import ./pedigree { CloneId, Pedigree }
 import ./pollen { no_tree_gains_a_partner, partner_count }
 import ./seed { Share }
 import ./stand { Change, Stand, Tally, depends_on }
+import ./worsened { Worsened }
 
 // Why a tree can't be felled.
 pub type Bar = too_few_copies | needed_by(TreeId) | would_make_dominant(CloneId)
@@ -24,6 +25,7 @@ pub data Plan {
   removals: List<Removal>,
   passed_over: List<Barred>,  // the culled trees that had their turn, and can't go
   must_stay: List<Barred>,    // the close relatives that can't go
+  worsened: Worsened,         // the faults that stay, and get worse
   before: Outcome,            // without these removals
   after: Outcome,             // with them
 }
@@ -69,6 +71,9 @@ pub fn propose(
       and not adds_no_fault(orchard, felled.marking(kept.tree), pedigree, limits)
   }
 
+  // Every fault that the removals worsen is listed, and no other.
+  claim result.worsened.are_those_of(orchard, felled, pedigree.clones.size, limits)
+
   // The faults are counted as `check` counts them.
   claim result.before.faults == true_count(orchard, pedigree, limits, :after_removals)
   claim result.after.faults
@@ -103,6 +108,7 @@ pub fn propose(
     removals,
     passed_over: planner.barred(passed_over, kinships.pedigree),
     must_stay: planner.barred(left.filter(tree => planner.is_candidate(tree)), kinships.pedigree),
+    worsened: worsened.find(orchard, planner.first_crop, planner.stand, limits),
     before: outcome(orchard, edit kinships, limits),
     after: outcome(planner.stand.orchard, edit kinships, limits),
   }

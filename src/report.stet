@@ -3,18 +3,16 @@ import printf
 import unicode { Align }
 import ./faults { Dominant, Effect, Faults, Isolated, Relatives }
 import ./kinship { Kinships }
-import ./limits { Limits, Percent }
+import ./limits { Limits, rounded_percent }
 import ./orchard { Orchard, TreeId }
 import ./pedigree { Pedigree }
 import ./plan { Bar, Barred, Plan }
 import ./pollen
+import ./seed { Share }
 import ./weighting
+import ./worsened { Worsened }
 
-fn percent(part: Int, whole: Int) -> Text {
-  if part == 0 { return "0.00%" }
-  share = Percent(100).mul_div(part, whole, :half_up) else panic("a part is no more than the whole")
-  "{share}%"
-}
+fn percent(part: Int, whole: Int) -> Text { "{rounded_percent(Share { part, whole })}%" }
 
 fn label(orchard: Orchard, pedigree: Pedigree, id: TreeId) -> Text {
   tree = orchard.trees[id]
@@ -181,6 +179,7 @@ pub fn proposal(orchard: Orchard, pedigree: Pedigree, limits: Limits, plan: Plan
 
   text.add(barred_section("Culled trees that must stay", orchard, pedigree, plan.passed_over))
   text.add(barred_section("Close relatives that must stay", orchard, pedigree, plan.must_stay))
+  text.add(worsened_section(orchard, pedigree, plan.worsened))
 
   (before, after) = (plan.before, plan.after)
   text.add("\nInbreeding of the seed: {percent(before.inbreeding.part, before.inbreeding.whole)} ")
@@ -205,4 +204,22 @@ fn reason(orchard: Orchard, pedigree: Pedigree, bar: Bar) -> Text {
     :needed_by(tree) => "needed by {orchard.trees[tree].name}"
     :would_make_dominant(clone) => "would make {pedigree.clones[clone].name} dominant"
   }
+}
+
+fn worsened_section(orchard: Orchard, pedigree: Pedigree, worse: Worsened) -> Text {
+  var rows = List<List<Text>>()
+  for fault in worse.isolated.sorted_by(fault => orchard.trees[fault.tree].line) {
+    figures = "{partners(fault.before)} without them, {fault.after.with_commas()} with them"
+    rows.push(["isolated", label(orchard, pedigree, fault.tree), figures])
+  }
+
+  for fault in worse.dominant.sorted_by(fault => pedigree.clones[fault.clone].name[..]) {
+    (before, after) = (rounded_percent(fault.before), rounded_percent(fault.after))
+    figures = "{before}% of the seed without them, {after}% with them"
+    rows.push(["dominant", pedigree.clones[fault.clone].name, figures])
+  }
+
+  if rows.is_empty() { return "" }
+  title = "Faults that the further removals would worsen ({rows.size.with_commas()}):"
+  "\n{section(title, rows, [])}"
 }
