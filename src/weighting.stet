@@ -44,11 +44,20 @@ pub fn Weighting.between(self, a: Position, b: Position) -> Weight {
   squared = squared_micrometers(a, b)
   if squared > square(@range().units) { return 0 }  // Most pairs are out of range.
 
+  @bands[@first_to_reach(squared)].weight
+}
+
+// Returns the position of the first band that reaches a distance, given its square.
+fn Weighting.first_to_reach(self, squared: i128) -> Size {
+  require squared <= square(@range().units)
+  claim result < @bands.size and squared <= square(@bands[result].reach().units)
+  claim every nearer in 0..result { squared > square(@bands[nearer].reach().units) }
+
   // This runs for every pair of partners. Where pollen carries far, most are in the last band, so
   // that's tried first. A long table is then searched by halves.
   last = @bands.size - 1
-  if last > 0 and squared > square(@bands[last - 1].reach().units) { return @bands[last].weight }
-  @bands[@bands.partition_point(band => squared > square(band.reach().units))].weight
+  if last > 0 and squared > square(@bands[last - 1].reach().units) { return last }
+  @bands.partition_point(band => squared > square(band.reach().units))
 }
 
 pub fn are_within(a: Position, b: Position, distance: Meters) -> Bool {
