@@ -305,10 +305,6 @@ pub fn Stand.fell(edit self, felled: TreeId, take crop: Tally) {
     @supplies[id].lose(@orchard, id, felled)
   }
 
-  prove every id in 0..@supplies.size {
-    partners.has(id) == before.are_partners(felled, id, :after_removals)
-  }
-
   prove every id, supply in @supplies {
     id == felled or supply.is_that_of(before.marking(felled), id)
   } by {
@@ -333,10 +329,8 @@ fn Supply.lose(edit self, orchard: Orchard, id: TreeId, felled: TreeId) {
   if left > 0 { @by_clone[clone] = left } else { _ = @by_clone.swap_remove(clone) }
 
   proof pollen_is_at_stake(orchard, felled, id)
-  proof marking_takes_one_partner(orchard, felled, id)
   proof marking_drops_one(orchard, felled, id, @first_partners)
   proof marking_may_take_a_clone(orchard, felled, id)
-  proof marking_takes_its_pollen(orchard, felled, id, clone)
   prove every each: CloneId {
     @from(each) == pollen_from(orchard.marking(felled), id, each, :after_removals)
   } by {

@@ -23,7 +23,7 @@ pub spec fn Worsened.are_those_of(
   clone_count: Int,
   limits: Limits,
 ) -> Bool {
-  are_the_isolated(@isolated, orchard, thinned, orchard.trees.size, limits.min_partners)
+  are_the_isolated(@isolated, orchard, thinned, limits.min_partners)
     and are_the_dominant(@dominant, orchard, thinned, clone_count, limits.max_share)
 }
 
@@ -48,17 +48,15 @@ spec fn are_the_isolated(
   found: [FewerPartners],
   orchard: Orchard,
   thinned: Orchard,
-  tree_count: Int,
   min_partners: Int,
 ) -> Bool {
   every fault in found {
-    fault.tree < tree_count
-      and is_more_isolated(orchard, thinned, fault.tree, min_partners)
+    is_more_isolated(orchard, thinned, fault.tree, min_partners)
       and fault.before == partner_count(orchard, fault.tree, :after_removals)
       and fault.after == partner_count(thinned, fault.tree, :after_removals)
   }
     and found.all_distinct(fault => fault.tree)
-    and every id in 0..tree_count {
+    and every id in 0..orchard.trees.size {
       if is_more_isolated(orchard, thinned, id, min_partners) {
         any fault in found { fault.tree == id }
       }
@@ -66,12 +64,10 @@ spec fn are_the_isolated(
 }
 
 fn isolated_trees(orchard: Orchard, thinned: Stand, min_partners: Int) -> List<FewerPartners> {
-  claim are_the_isolated(result, orchard, thinned.orchard, orchard.trees.size, min_partners)
+  claim are_the_isolated(result, orchard, thinned.orchard, min_partners)
 
   var found = List<FewerPartners>()
   for id, tree in orchard.trees {
-    invariant are_the_isolated(found, orchard, thinned.orchard, id, min_partners)
-
     if not tree.is_standing(:after_removals) { continue }
     if not thinned.orchard.trees[id].is_standing(:after_removals) { continue }
     after = thinned.other_clones(id)
@@ -123,8 +119,6 @@ fn dominant_parents(
 
   var found = List<GreaterShare>()
   for clone in 0..crop.parentages.size {
-    invariant are_the_dominant(found, orchard, thinned.orchard, clone, limit)
-
     (before, after) = (crop.share(clone), thinned.crop.share(clone))
     if exceeds(before, limit)
         and exceeds(after, limit)

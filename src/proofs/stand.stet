@@ -21,11 +21,6 @@ proof fn marking_drops_one(orchard: Orchard, felled: TreeId, id: TreeId, first_p
 
   marking_takes_one_partner(orchard, felled, id)
   one_more_is_marked(orchard, felled, first_partners)
-  filter_same(
-    orchard.true_partners(id, :after_removals),
-    other => other != felled,
-    other => id != felled and other != felled,
-  )
 }
 
 proof fn one_more_is_marked(orchard: Orchard, felled: TreeId, trees: [Int]) {
@@ -42,7 +37,6 @@ proof fn others_are_untouched(orchard: Orchard, felled: TreeId, id: TreeId, supp
   claim supply.is_that_of(orchard.marking(felled), id)
 
   partners_are_mutual(orchard, id, felled, :after_removals)
-  marking_takes_one_partner(orchard, felled, id)
   marking_drops_one(orchard, felled, id, supply.first_partners)
   marking_may_take_a_clone(orchard, felled, id)
   marking_takes_its_pollen(orchard, felled, id, 0)
