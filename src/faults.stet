@@ -8,6 +8,7 @@ import ./orchard { Orchard, Stage, TreeId, search_is_exact }
 import ./pedigree { CloneId, Pedigree }
 import ./pollen
 import ./seed { Share, estimate_is_close, estimated_share, exact_share }
+import ./stand { Stand }
 
 pub type Effect = created | remains | cleared
 
@@ -119,6 +120,35 @@ pub fn find(orchard: Orchard, edit kinships: Kinships, limits: Limits) -> Faults
     isolated: isolated_trees(orchard, limits.min_partners),
     dominant: dominant_parents(orchard, kinships.pedigree.clones.size, limits.max_share),
   }
+}
+
+// Counts the faults that `find` would list after the removals. That would search for every tree's
+// partners four more times, to work out what a stand knows already.
+pub fn count_in(stand: Stand, edit kinships: Kinships, limits: Limits) -> Int {
+  require stand.crop.parentages.size == kinships.pedigree.clones.size
+  claim identical(kinships.pedigree, (old kinships).pedigree)
+  claim result == true_count(stand.orchard, kinships.pedigree, limits, :after_removals)
+
+  orchard = stand.orchard
+  var isolated = 0, dominant = 0
+  for id, tree in orchard.trees {
+    invariant isolated == range_list(0, id)
+      .count(each => is_isolated(orchard, limits.min_partners, each, :after_removals))
+
+    if tree.is_standing(:after_removals) and stand.other_clones(id) < limits.min_partners {
+      isolated += 1
+    }
+  }
+
+  for clone in 0..stand.crop.parentages.size {
+    invariant dominant == range_list(0, clone)
+      .count(each => is_dominant(orchard, limits.max_share, each, :after_removals))
+
+    if exceeds(stand.crop.share(clone), limits.max_share) { dominant += 1 }
+  }
+
+  pairs = close_relatives(orchard, edit kinships, limits.close)
+  pairs.count(pair => pair.effect is not :cleared) + isolated + dominant
 }
 
 pub fn Faults.count(self, effect: Effect) -> Int {

@@ -56,6 +56,8 @@ pub fn Fraction.compare(self, other: Fraction) -> Int {
   spec difference = combined(@ratio(), -1, other.ratio())
   claim (result > 0) == (difference.top > 0) and (result < 0) == (difference.top < 0)
 
+  // `plan` compares every burden at every turn, and this common case allocates nothing.
+  if @exponent == other.exponent { return @numerator.compare(other.numerator) }
   common = max(@exponent, other.exponent)
   @numerator_over(common).compare(other.numerator_over(common))
 }

@@ -80,6 +80,7 @@ pub fn propose(
     == true_count(thinned(orchard, result.removals), pedigree, limits, :after_removals)
 
   var planner = Planner(orchard, edit kinships, limits, min_copies, culled)
+  before = outcome(planner.stand, edit kinships, limits)
   var removals = List<Removal>()
   while removals.size != most {
     invariant planner.stand.orchard == thinned(orchard, removals)
@@ -109,18 +110,18 @@ pub fn propose(
     passed_over: planner.barred(passed_over, kinships.pedigree),
     must_stay: planner.barred(left.filter(tree => planner.is_candidate(tree)), kinships.pedigree),
     worsened: worsened.find(orchard, planner.first_crop, planner.stand, limits),
-    before: outcome(orchard, edit kinships, limits),
-    after: outcome(planner.stand.orchard, edit kinships, limits),
+    before,
+    after: outcome(planner.stand, edit kinships, limits),
   }
 }
 
-fn outcome(orchard: Orchard, edit kinships: Kinships, limits: Limits) -> Outcome {
+fn outcome(stand: Stand, edit kinships: Kinships, limits: Limits) -> Outcome {
   claim identical(kinships.pedigree, (old kinships).pedigree)
-  claim result.faults == true_count(orchard, kinships.pedigree, limits, :after_removals)
+  claim result.faults == true_count(stand.orchard, kinships.pedigree, limits, :after_removals)
 
   Outcome {
-    faults: faults.find(orchard, edit kinships, limits).count_at(:after_removals),
-    inbreeding: inbreeding.of_seed(orchard, edit kinships),
+    faults: faults.count_in(stand, edit kinships, limits),
+    inbreeding: inbreeding.of_seed(stand.orchard, edit kinships),
   }
 }
 
