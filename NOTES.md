@@ -1,11 +1,7 @@
 # Notes
 
 ## Open questions
-- **Should `--cull` fell a tree even if that adds a fault?** Its ticket asks for all the standing
-  trees of a culled clone, but felling one can isolate a neighbor or make another clone dominant.
-  Rule 7 forbids that, and the ticket doesn't lift it. So such a tree is passed over, and the report
-  says why. To fell it anyway, loosen the limits or mark it by hand.
-- **Should a culled tree that must stay make `plan` exit with 1?** It isn't a fault, so it doesn't.
+None.
 
 ## Rules that must always hold
 1. Kinship is exact, and is the same in both directions.
@@ -49,8 +45,6 @@
   go up to 100,000 km either way, bands to 1,000 km and weights to 1,000,000.
 - A band includes its outer edge and half a millimeter more, so rounding never moves a tree out of
   it. Two trees may share a position, which is in the first band.
-- The survey is taken to be good to that half millimeter. If positions were rounded to the
-  centimeter, each band should end a little past the planting distance, or relatives can be missed.
 - A map with no trees is refused, and so is a weighting with no weight above 0.
 - Pollen from another copy of a tree's own clone counts among its sources, and sets seed.
 - A share of the seed is estimated from below, to within a billionth, so one that's exactly on the

@@ -125,8 +125,9 @@ report says why:
     4 faults without further removals, and 0 with them.
 
 Here A2 could only go once A1, which needed it, had gone. A culled tree that stays isn't a fault, so
-it doesn't change the exit code. To fell it anyway, loosen `--min-partners` or `--max-share`, or
-mark it by hand and let `check` show what that costs.
+it doesn't change the exit code. It stays even if the tree that needs it is to be culled too. To fell
+it anyway, loosen `--min-partners` or `--max-share`, or mark it by hand and let `check` show what
+that costs.
 
 ## The files
 An orchard is a folder of four CSV files, in UTF-8 with commas. The first row names the columns,
@@ -158,13 +159,29 @@ checked for this.
 
 Two living trees are *partners* if their distance has a weight above 0 and they flower on a common
 day. A tree's pollen is shared among its partners by weight. Every tree that gets pollen bears an
-equal crop, with half of the genes its own and half from that pollen.
+equal crop, with half of the genes its own and half from that pollen. Note that:
+- **Positions rounded to the centimeter need bands that end a little past the planting distance,**
+  such as 6.02 for trees 6 m apart. A band allows only half a millimeter past its edge, so rounding
+  could otherwise put a neighbor outside it, and relatives could be missed.
+- **Only planted clones can be dominant.** A parent that has no tree in the map is never reported,
+  however much of the seed descends from it.
+- **Any weight above 0 makes partners,** however slight it is. So far-reaching pollen can make `plan`
+  propose most of the trees. End the last band where pollen stops mattering to you.
 
 The time depends on how many trees are in range of each other. At a spacing of 5 m, 10,000 trees
 take under a second to check if pollen reaches 30 m, 2 seconds if it reaches 100 m, and some 20 if
 it reaches them all. 100,000 trees take about 5 seconds at 30 m. `plan` takes 2 to 8 seconds for
-10,000 trees at 30 m, with or without `--cull`, and about 30 for 40,000. At 100 m, 10,000 trees take
-25 seconds if they're of 25 clones, and 90 if they're seedlings.
+10,000 trees at 30 m, with or without `--cull`, and about 20 for 40,000. For 10,000 trees of 25
+clones it takes about 8 seconds at 100 m, 30 at 300 m and 45 at 500 m.
+
+Some orchards take longer than those timings:
+- **Many clones, with far-reaching pollen.** For 10,000 trees, `plan` takes about 70 seconds at 100 m
+  if they're seedlings, and 3 minutes at 300 m if they're of 400 clones. It also slows, at 300 m to
+  about 100 seconds, if `--max-share` holds back thousands of trees.
+- **Deep pedigrees.** Seedlings with six generations of known parents can take `plan` a minute at
+  30 m, and with eight, over two.
+- **Long north-south orchards.** Neighbors are sought in a north-south strip, so `check` can take ten
+  times as long on a strip of 100 m by 25 km as on a square. Swapping `x` and `y` avoids that.
 
 ## What's proved
 The proofs are about what the program works out from the orchard that it has read, whenever it
