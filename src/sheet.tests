@@ -1,5 +1,3 @@
-import arrays
-
 table Heading | text: Str {
   empty       | ""
   space       | " "
@@ -103,8 +101,8 @@ table Gap | text: Str {
 
 // A file with these lines before its headings, after them, and after each of its two rows. The
 // first row's note has a line of spaces too.
-fn with_gaps(gaps: [List<Text>; 4], ending: Str, last_cell: Str) -> Text {
-  [top, second, third, bottom] = gaps
+fn with_gaps(gaps: [List<Text>], ending: Str, last_cell: Str) -> Text {
+  [top, second, third, bottom] = gaps else panic("there are four places")
   (top + ["x,note"] + second + ["\"1\n \n1\",a"] + third + ["{last_cell},b"] + bottom).join(ending)
 }
 
@@ -113,8 +111,8 @@ test "lines of spaces are read as empty lines wherever they are, and are kept by
   is_from_windows: Bool,
 ) {
   (start, ending) = if is_from_windows { ("\u{feff}", "\r\n") } else { ("", "\n") }
-  spaced = arrays.map(gaps, lines => lines.map(gap => Text(gap.text)))
-  emptied = arrays.map(gaps, lines => lines.map(_ => Text("")))
+  spaced = gaps.map(lines => lines.map(gap => Text(gap.text)))
+  emptied = gaps.map(lines => lines.map(_ => Text("")))
   text = start + with_gaps(spaced, ending, "2")
   found = rows("f", text, ["x"])
   expect found == rows("f", start + with_gaps(emptied, ending, "2"), ["x"])
