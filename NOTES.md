@@ -21,73 +21,64 @@ None.
 12. `plan` lists every fault that its removals worsen.
 
 ## Other rules
-- Flowering comes round every year, so only the months and days of two periods are compared. A
-  period may run over New Year, and one that ends a year or more after its start is refused.
-- All copies of a clone flower together. One common day makes two trees partners, and a longer
-  overlap doesn't add to the weight.
-- Relatives that never flower together aren't a fault, however near they stand.
-- A close relative counts toward a tree's partners, unless it's a copy of the tree itself.
-- All trees bear alike. A tree's own pollen, and pollen from outside the orchard, are left out.
-- An unknown parent is related to nobody, and isn't inbred. One clone may be both parents.
-- A parent with no row in the pedigree is refused, since a misspelling would hide a relationship.
-- Names are compared exactly, apart from spaces of any kind around them. Column names and statuses
-  may be in any case. Only a column that's ignored may repeat a heading.
+These are the rules that neither SPEC.md nor README.md gives.
+
+### Reading
+- Wherever a name is given, in a file or on the command line, it has to match exactly, apart from
+  spaces of any kind around it. In judging whether two clones' names look alike, the invisible
+  characters are the control characters and those that Unicode calls ignorable by default. A tab or a
+  line break is a kind of space, and a space at either end doesn't count, even behind an invisible
+  character.
+- Column names and statuses may be in any case. Only a column that's ignored may repeat a heading.
 - Ditto marks are looked for first, in every column and in the headings, and count even if no later
   quote closes the cell.
-- In judging whether names look alike, the invisible characters are those that Unicode calls
-  ignorable by default, and the control characters. A tab or a line break is a kind of space, and a
-  space at either end doesn't count, even behind an invisible character.
-- A clone's name on the command line that only looks like one in the pedigree is refused too.
-- The pedigree isn't checked for other slips. A row for a parent called "unknown" makes relatives of
-  all its offspring.
-- A dead tree needs a position and a clone in the pedigree, but no flowering period.
+- An unknown parent is related to nobody, and isn't inbred. But a row for a parent called "unknown"
+  is a clone like any other, and makes relatives of all its offspring. One clone may be both parents.
+- A dead tree still needs a position, and a clone in the pedigree. Two trees may share a position,
+  which is in the first band.
 - Positions and bands are rounded to six decimal places, and a weight may have no more. Coordinates
   go up to 100,000 km either way, bands to 1,000 km and weights to 1,000,000.
-- A band includes its outer edge and half a millimeter more, so rounding never moves a tree out of
-  it. Two trees may share a position, which is in the first band.
 - A map with no trees is refused, and so is a weighting with no weight above 0.
-- Pollen from another copy of a tree's own clone counts among its sources, and sets seed.
-- A share of the seed is estimated from below, to within a billionth, so one that's exactly on the
-  limit is never a fault, and one that's over it by less than a billionth may pass. Printed
-  percentages are rounded, after the comparison.
-- A fault that the removals would only make worse is listed as one that they leave, with both
-  figures. Removing an isolated tree clears its fault.
-- Within each list, relatives come first and then isolated trees, in the map's order, and then
-  dominant parents by name.
 
-## Rules of `plan`
-- It starts with the marked trees gone, and proposes one tree at a time. A candidate is a standing
-  tree with a standing partner that's too close, which may be its own copy. Its burden is the exact
-  sum of weight times kinship over those partners.
-- Culled trees come first, by the rules further down. Of the other candidates that aren't barred, the
-  one with the greatest burden goes. Ties go to the clone with more standing trees, and then to the
-  tree that's first in the map. Then all are judged afresh.
-- A candidate is barred, for the first reason that applies, if felling it would leave its clone with
-  fewer than `--min-copies` standing trees, leave another standing tree with fewer partners than it
-  had and fewer than `--min-partners`, or make a clone dominant that wasn't just before. The reason
-  names the first such tree in the map, or the first such clone by name.
-- A candidate that could go, but is left by `--most`, isn't listed as one that must stay. Its pairs
-  are counted among the faults that remain, and `check` lists them.
-- Worsened faults are listed with the isolated trees first, in the map's order, and then the dominant
-  clones by name. They don't affect which trees are proposed, the totals or the exit code.
+### Pollen and seed
+- Flowering comes round every year, so only the months and days of two periods are compared. A
+  period may run over New Year, and one that ends a year or more after its start is refused. An
+  overlap of more than a day doesn't add to the weight.
+- A tree's own pollen, and pollen from outside the orchard, are left out. Pollen from another copy of
+  its clone counts among its sources, and sets seed.
+- A close relative of another clone counts toward `--min-partners`.
 - The inbreeding of the seed is the mean, over the trees that get pollen, of each one's kinship with
   all its partners, averaged by weight. It's 0 if none gets pollen, and is estimated from below to
   within a billionth.
-- `--save` changes only the status of the proposed trees, and writes a map even if there are none.
-- Anything that has the name given to `--save` is refused with exit code 2, even a folder or a
-  broken link. A missing folder isn't made, so that exits with 3.
-- The map is saved before the report is printed. So there's no report if it can't be saved, and if
-  the report is lost, the whole map stays.
 
-## Rules of `plan --cull`
-- At each turn, the first standing tree in the map that's of a culled clone, and isn't barred, goes
-  ahead of all the candidates. It needn't have a close relative.
-- A culled tree is barred only by rule 7: if felling it would isolate a tree, or make a clone
-  dominant, that wasn't so after the marked removals. So `--min-copies` doesn't hold it back, and
-  nor does a tree that's isolated already.
-- One that's passed over is judged afresh at every turn, so it may go later, out of the map's order.
-- One that was passed over, and is still barred at the end, is listed under "Culled trees that must
-  stay". One whose turn never came, because of `--most`, isn't. Either is listed among the close
-  relatives that must stay, if it's a barred candidate.
-- A name is matched as `kinship` matches it, and one that isn't in the pedigree is refused. Only the
-  clone itself is culled, and not its offspring.
+### Reports
+- Each list of faults has relatives first and then isolated trees, in the map's order, and then
+  dominant parents by name.
+- A share is compared with `--max-share` before it's rounded for printing.
+- `check` lists a fault that the removals would only make worse as one that they leave, with both
+  figures. Removing an isolated tree clears its fault.
+
+### Choosing trees to fell
+- A *candidate* is a standing tree with a standing partner that's too close, which may be its own
+  copy. Burdens are compared exactly. A tie goes to the clone with more standing trees, and then to
+  the tree that's first in the map.
+- Every tree is judged afresh at every turn, so one that was barred may go later.
+- A tree is *barred* for the first of these reasons that applies. The reason names the first such
+  tree in the map, or the first such clone by name.
+
+  | Reason | Felling a candidate would | Felling a culled tree, even a candidate, would |
+  |-|-|-|
+  | too few copies | leave its clone fewer than `--min-copies` standing trees | (never applies) |
+  | needed by | leave another standing tree fewer partners than it had, and fewer than `--min-partners` | isolate a tree that wasn't isolated after the marked removals |
+  | would make dominant | make a clone dominant that wasn't just before | make a clone dominant that wasn't after the marked removals |
+
+- Only a tree that's barred at the end is listed as one that must stay, so one that `--most` alone
+  leaves isn't. Every barred candidate is listed among the close relatives. A barred culled tree is
+  listed among the culled trees, unless `--most` stopped the plan before its turn came. So a tree may
+  be in both lists.
+
+### Saving
+- `--save` writes a map even if no tree is proposed.
+- A folder or a broken link takes a name, just as a file does. A missing folder isn't made, so the
+  map can't be written there.
+- If the report is lost after the map was saved, the whole map stays.
