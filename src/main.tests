@@ -1,24 +1,24 @@
 // These tests run the real main on a simulated machine.
 import server/scenarios { CommandResult, run_command, write_file }
-import ./model { Culls, Level, Pick, Request, World }
+import ./model { Culls, Files, Level, Pick, Request, World }
+import ./samples {
+  example, grafts, grafts_limits, grafts_map, grafts_plan, map_of, options_of, seedlings, strangers,
+  two_trees,
+}
 
-const example_map: [u8] = embed "../example/map.csv"
-const example_pedigree: [u8] = embed "../example/pedigree.csv"
-const example_flowering: [u8] = embed "../example/flowering.csv"
-const example_weights: [u8] = embed "../example/weights.csv"
+fn write_orchard(folder: Str, files: Files) {
+  write_file("{folder}/pedigree.csv", files.pedigree)
+  write_file("{folder}/flowering.csv", files.flowering)
+  write_file("{folder}/map.csv", files.map)
+  write_file("{folder}/weights.csv", files.weights)
+}
 
-fn with_example(scene: fn()) {
-  scenarios.run(
-    main,
-    autostart: false,
-    files: [
-      ("example/map.csv", example_map),
-      ("example/pedigree.csv", example_pedigree),
-      ("example/flowering.csv", example_flowering),
-      ("example/weights.csv", example_weights),
-    ],
-    scene,
-  )
+// Runs the scene on a machine that has this orchard in the folder o.
+fn with_orchard(files: Files, scene: fn()) {
+  scenarios.run(main, autostart: false, () => {
+    write_orchard("o", files)
+    scene()
+  })
 }
 
 fn refusal(message: Str) -> CommandResult {
@@ -26,12 +26,12 @@ fn refusal(message: Str) -> CommandResult {
 }
 
 test "kinship prints an exact fraction" with scenarios {
-  with_example(() => {
-    expect run_command("kinship example Aspa Brekke") == CommandResult { stdout: "1/8\n" }
-    expect run_command("kinship example Brekke Aspa") == CommandResult { stdout: "1/8\n" }
-    expect run_command("kinship example Aspa Aspa") == CommandResult { stdout: "1/2\n" }
-    expect run_command("kinship example Aspa Dal") == CommandResult { stdout: "0\n" }
-    expect run_command("kinship example Aspa Z") == refusal(`pedigree.csv: there's no clone "Z"`)
+  with_orchard(example(), () => {
+    expect run_command("kinship o Aspa Brekke") == CommandResult { stdout: "1/8\n" }
+    expect run_command("kinship o Brekke Aspa") == CommandResult { stdout: "1/8\n" }
+    expect run_command("kinship o Aspa Aspa") == CommandResult { stdout: "1/2\n" }
+    expect run_command("kinship o Aspa Dal") == CommandResult { stdout: "0\n" }
+    expect run_command("kinship o Aspa Z") == refusal(`pedigree.csv: there's no clone "Z"`)
     expect run_command("kinship nowhere A B")
       == refusal(`"nowhere/pedigree.csv": no such file or folder`)
   })
@@ -50,33 +50,33 @@ test "sources adds up a clone's copies, before and after the removals" with scen
     C3 (Brekke) is dead.
 
     """
-  with_example(() => {
-    expect run_command("sources example B4 C3") == CommandResult { stdout: expected }
-    expect run_command("sources example A2").stdout.contains("1/8  25.00%         removed\n")
-    expect run_command("sources example").stdout.lines().count(line => line.contains(" (")) == 15
-    expect run_command("sources example B4 Z9") == refusal(`map.csv: there's no tree "Z9"`)
+  with_orchard(example(), () => {
+    expect run_command("sources o B4 C3") == CommandResult { stdout: expected }
+    expect run_command("sources o A2").stdout.contains("1/8  25.00%         removed\n")
+    expect run_command("sources o").stdout.lines().count(line => line.contains(" (")) == 15
+    expect run_command("sources o B4 Z9") == refusal(`map.csv: there's no tree "Z9"`)
   })
 }
 
 test "check reports close relatives that pollinate each other" with scenarios {
-  with_example(() => {
-    checked = run_command("check example")
+  with_orchard(example(), () => {
+    checked = run_command("check o")
     expect checked.stdout.contains("A1 (Aspa) and A2 (Brekke)")
     expect checked.stdout.contains("kinship 1/8, 6.0 m apart\n")
 
     // C3 is Brekke too, and stands beside B4, which is Aspa. But it's dead.
     expect not checked.stdout.contains("C3")
-    expect not run_command("check example --close 0.126").stdout.contains("relatives")
-    expect run_command("check example --close 2").exit_code == 2
+    expect not run_command("check o --close 0.126").stdout.contains("relatives")
+    expect run_command("check o --close 2").exit_code == 2
   })
 }
 
 test "check names the removals that would isolate a tree" with scenarios {
-  with_example(() => {
-    checked = run_command("check example")
+  with_orchard(example(), () => {
+    checked = run_command("check o")
     expect checked.exit_code == 1
     expect checked.stdout.contains("A1 (Aspa)  3 partners now, 2 without A2\n")
-    lenient = run_command("check example --min-partners 1 --max-share 26")
+    lenient = run_command("check o --min-partners 1 --max-share 26")
     expect lenient.exit_code == 0 and not lenient.stdout.contains("isolated")
   })
 }
@@ -104,8 +104,8 @@ test "the example's whole report" with scenarios {
     4 faults now, and 7 after the removals.
 
     """
-  with_example(() => {
-    expect run_command("check example") == CommandResult { exit_code: 1, stdout: expected }
+  with_orchard(example(), () => {
+    expect run_command("check o") == CommandResult { exit_code: 1, stdout: expected }
   })
 }
 
@@ -123,30 +123,25 @@ test "with no tree marked, the faults are in one list" with scenarios {
     3 faults.
 
     """
-  with_example(() => {
-    rows = "T1,Dal,3,4,alive\nT2,Dal,0,0,alive\nT3,Eide,3,0,alive\nT4,Foss,99,0,alive"
-    write_file("example/map.csv", "tree,clone,x,y,status\n{rows}")
-    expect run_command("check example --min-partners 1 --max-share 50")
+  map = map_of(["T1,Dal,3,4,alive", "T2,Dal,0,0,alive", "T3,Eide,3,0,alive", "T4,Foss,99,0,alive"])
+  with_orchard(grafts(map), () => {
+    expect run_command("check o --min-partners 1 --max-share 50")
       == CommandResult { exit_code: 1, stdout: expected }
-    expect run_command("sources example T4")
-      == CommandResult { stdout: "T4 (Foss) gets no pollen.\n" }
+    expect run_command("sources o T4") == CommandResult { stdout: "T4 (Foss) gets no pollen.\n" }
   })
 }
 
 test "removing every tree clears every fault" with scenarios {
-  with_example(() => {
-    write_file("example/map.csv", "tree,clone,x,y,status\nT1,Dal,0,0,remove\nT2,Dal,1,0,remove")
-    checked = run_command("check example")
+  with_orchard(grafts(map_of(["T1,Dal,0,0,remove", "T2,Dal,1,0,remove"])), () => {
+    checked = run_command("check o")
     expect checked.exit_code == 0
       and checked.stdout.ends_with("4 faults now, and 0 after the removals.\n")
   })
 }
 
 test "a mistake in a file stops the check before it prints anything" with scenarios {
-  with_example(() => {
-    write_file("example/map.csv", "tree,clone,x,y,status\nT1,Dal,0,0,alive\nT2,dal,1,0,alive")
-    expect run_command("check example")
-      == refusal(`map.csv, line 3: clone "dal" isn't in pedigree.csv`)
+  with_orchard(grafts(map_of(["T1,Dal,0,0,alive", "T2,dal,1,0,alive"])), () => {
+    expect run_command("check o") == refusal(`map.csv, line 3: clone "dal" isn't in pedigree.csv`)
   })
 }
 
@@ -163,44 +158,27 @@ test "check names every removal that costs a tree a partner, in the map's order"
     A6,Gran,0,2,alive
     A7,Dal,0,3,remove
     """
-  with_example(() => {
-    write_file("example/map.csv", map)
-    expect run_command("check example").stdout
+  with_orchard(grafts(map), () => {
+    expect run_command("check o").stdout
       .contains("  isolated  A1 (Dal)   3 partners now, 1 without A4, A3, A2\n")
   })
-}
-
-fn write_world(world: World) {
-  files = world.files()
-  write_file("world/pedigree.csv", files.pedigree)
-  write_file("world/flowering.csv", files.flowering)
-  write_file("world/map.csv", files.map)
-  write_file("world/weights.csv", files.weights)
-}
-
-fn options_of(world: World) -> Text {
-  close = "--close {world.close_sixteenths + 1}/16"
-  "{close} --min-partners {world.min_partners} --max-share {10 * (world.max_share_tens + 1)}"
 }
 
 test "all that check and sources print, and the exit code, match the model" (world: World)
     with scenarios {
   exit_code: u8 = if world.faults(true).is_empty() { 0 } else { 1 }
-  scenarios.run(main, autostart: false, () => {
-    write_world(world)
-    expect run_command("check world {options_of(world)}")
+  with_orchard(world.files(), () => {
+    expect run_command("check o {options_of(world)}")
       == CommandResult { exit_code, stdout: world.report() }
-    expect run_command("sources world") == CommandResult { stdout: world.sources() }
+    expect run_command("sources o") == CommandResult { stdout: world.sources() }
   })
 }
 
 // A trace of pollen between the two copies of Eide puts it at 50.0025%.
 test "a share that only just crosses the limit shows both figures" with scenarios {
-  with_example(() => {
-    rows = "T1,Dal,0,0,alive\nT2,Eide,1,0,alive\nT3,Eide,4,0,remove\nT4,Dal,5,0,remove"
-    write_file("example/map.csv", "tree,clone,x,y,status\n{rows}")
-    write_file("example/weights.csv", "up_to,weight\n1,1\n3,0.0001")
-    checked = run_command("check example --close 1 --min-partners 1 --max-share 50")
+  map = map_of(["T1,Dal,0,0,alive", "T2,Eide,1,0,alive", "T3,Eide,4,0,remove", "T4,Dal,5,0,remove"])
+  with_orchard(Files { ..grafts(map), weights: "up_to,weight\n1,1\n3,0.0001" }, () => {
+    checked = run_command("check o --close 1 --min-partners 1 --max-share 50")
     expect checked.exit_code == 0
     expect checked.stdout.contains(
       "clear (1):\n  dominant  Eide  50.00% of the seed now, 50.00% after\n"
@@ -215,9 +193,9 @@ test "a limit is shown as it was given, and refused if it's out of range" with s
     ("--max-share 20.005", "--max-share has to be a number with at most 2 decimal places"),
     ("--min-partners -1", "--min-partners must be at least 0"),
   )
-  with_example(() => {
-    expect run_command("check example --max-share 19.90").stdout.contains(" at most 19.9% of ")
-    expect run_command("check example {option}") == refusal("{message} (see --help)")
+  with_orchard(example(), () => {
+    expect run_command("check o --max-share 19.90").stdout.contains(" at most 19.9% of ")
+    expect run_command("check o {option}") == refusal("{message} (see --help)")
   })
 }
 
@@ -239,17 +217,16 @@ test "a file that's damaged is refused, and not read as far as the damage" with 
       "line 3: a row has a different number of cells than the header",
     ),
   )
-  with_example(() => {
-    write_file("example/{file}", text)
-    expect run_command("{each("check", "sources")} example") == refusal("{file}, {message}")
+  with_orchard(grafts(), () => {
+    write_file("o/{file}", text)
+    expect run_command("{each("check", "sources")} o") == refusal("{file}, {message}")
   })
 }
 
 test "a name can't add a line to the output, or control the terminal" with scenarios {
-  with_example(() => {
-    write_file("example/map.csv", "tree,clone,x,y,status\n\"T\n\u{1b}[2J\",Dal,0,0,alive")
-    expect run_command("sources example").stdout == "T\u{fffd}\u{fffd}[2J (Dal) gets no pollen.\n"
-    expect run_command("check example").stdout.contains("T\u{fffd}\u{fffd}[2J (Dal)  0 partners\n")
+  with_orchard(grafts(map_of(["\"T\n\u{1b}[2J\",Dal,0,0,alive"])), () => {
+    expect run_command("sources o").stdout == "T\u{fffd}\u{fffd}[2J (Dal) gets no pollen.\n"
+    expect run_command("check o").stdout.contains("T\u{fffd}\u{fffd}[2J (Dal)  0 partners\n")
   })
 }
 
@@ -257,21 +234,18 @@ test "a name can't add a line to the output, or control the terminal" with scena
 // second is on the diagonal of a square one, at 8.48528 m.
 test "relatives just inside the last band are reported, whatever the decimals" with scenarios {
   (first, second, up_to) = each(("3,15.588457", "0,20.784609", "6"), ("0,0", "6,6", "8.4853"))
-  with_example(() => {
-    rows = "T1,Aspa,{first},alive\nT2,Brekke,{second},alive"
-    write_file("example/map.csv", "tree,clone,x,y,status\n{rows}")
-    write_file("example/weights.csv", "up_to,weight\n{up_to},1")
-    checked = run_command("check example --min-partners 0 --max-share 100")
+  map = map_of(["T1,Aspa,{first},alive", "T2,Brekke,{second},alive"])
+  with_orchard(Files { ..grafts(map), weights: "up_to,weight\n{up_to},1" }, () => {
+    checked = run_command("check o --min-partners 0 --max-share 100")
     expect checked.exit_code == 1
     expect checked.stdout.contains("relatives  T1 (Aspa) and T2 (Brekke)  kinship 1/8")
   })
 }
 
 test "spaces around a name on the command line are ignored too" with scenarios {
-  with_example(() => {
-    expect run_command("kinship example Aspa\u{a0} ' Brekke'") == CommandResult { stdout: "1/8\n" }
-    expect run_command("sources example C3\u{a0}")
-      == CommandResult { stdout: "C3 (Brekke) is dead.\n" }
+  with_orchard(example(), () => {
+    expect run_command("kinship o Aspa\u{a0} ' Brekke'") == CommandResult { stdout: "1/8\n" }
+    expect run_command("sources o C3\u{a0}") == CommandResult { stdout: "C3 (Brekke) is dead.\n" }
   })
 }
 
@@ -282,59 +256,13 @@ test "the help goes to standard output" with scenarios {
       -h, --help
 
     """
-  with_example(() => {
+  with_orchard(example(), () => {
     expect run_command("kinship --help") == CommandResult { stdout: expected }
   })
 }
 
-const grafts_map = """
-  tree,clone,x,y,status
-  A1,Foss,0,0,alive
-  A2,Gran,6,0,alive
-  A3,Eide,12,0,alive
-  A4,Aspa,18,0,alive
-  B1,Foss,0,6,alive
-  B2,Dal,6,6,alive
-  B3,Foss,12,6,dead
-  B4,Gran,18,6,alive
-  C1,Gran,0,12,remove
-  C2,Brekke,6,12,alive
-  C3,Aspa,12,12,alive
-  C4,Dal,18,12,alive
-  """
-
-const grafts_limits = "--min-partners 2 --max-share 30"
-
-const grafts_plan = """
-  12 trees: 1 dead, 1 marked for removal.
-  Limits: kinship under 1/8, at least 2 partners, at most 30% of the seed.
-
-  Further removals (3):
-    A1 (Foss)  clears 1 pair
-    C4 (Dal)   clears 1 pair
-    C3 (Aspa)  clears 2 pairs
-
-  Inbreeding of the seed: 5.97% without further removals, 0.00% with them.
-  4 faults without further removals, and 0 with them.
-
-  """
-
-// Aspa is a half sibling of both Brekke and Dal, and all the clones flower together.
-fn with_grafts(map: Str, scene: fn()) {
-  pedigree = "P,,\nQ,,\nAspa,P,Q\nBrekke,P,\nDal,Q,\nEide,,\nFoss,,\nGran,,"
-  periods =
-    ["Aspa", "Brekke", "Dal", "Eide", "Foss", "Gran"].map(clone => "{clone},2026-05-10,2026-05-20")
-  scenarios.run(main, autostart: false, () => {
-    write_file("o/map.csv", map)
-    write_file("o/pedigree.csv", "clone,mother,father\n{pedigree}")
-    write_file("o/flowering.csv", "clone,start,end\n{periods.join("\n")}")
-    write_file("o/weights.csv", "up_to,weight\n6,1\n9,0.5")
-    scene()
-  })
-}
-
 test "plan proposes removals until no relatives are too close" with scenarios {
-  with_grafts(grafts_map, () => {
+  with_orchard(grafts(), () => {
     expect run_command("plan o {grafts_limits}") == CommandResult { stdout: grafts_plan }
   })
 }
@@ -355,7 +283,7 @@ test "plan stops at --most, and lists only the barred trees as having to stay" w
     4 faults without further removals, and 3 with them.
 
     """
-  with_grafts(grafts_map, () => {
+  with_orchard(grafts(), () => {
     expect run_command("plan o {grafts_limits} --most 1")
       == CommandResult { exit_code: 1, stdout: expected }
   })
@@ -396,31 +324,8 @@ test "plan gives each kind of reason why a tree must stay" with scenarios {
     11 faults without further removals, and 5 with them.
 
     """
-  with_grafts(map, () => {
+  with_orchard(grafts(map), () => {
     expect run_command("plan o {grafts_limits}") == CommandResult { exit_code: 1, stdout: expected }
-  })
-}
-
-fn with_seedlings(scene: fn()) {
-  map = """
-    tree,clone,x,y,status
-    T1,S1,0,0,alive
-    T2,S2,8,0,alive
-    T3,S3,16,0,alive
-    T4,S4,0,6,alive
-    T5,S5,8,6,alive
-    T6,S6,16,6,alive
-    T7,S7,22,6,alive
-    T8,S8,22,0,alive
-    T9,S9,19,3,alive
-    """
-  pedigree =
-    "P,,\nQ,,\nR,,\nU,,\nV,,\nS1,P,\nS2,P,Q\nS3,Q,\nS4,,\nS5,,\nS6,U,V\nS7,U,V\nS8,,\nS9,U,V"
-  in_may = List.filled_by(8, at => "S{at + 1},2026-05-10,2026-05-20").join("\n")
-  with_grafts(map, () => {
-    write_file("o/pedigree.csv", "clone,mother,father\n{pedigree}")
-    write_file("o/flowering.csv", "clone,start,end\n{in_may}\nS9,2026-06-10,2026-06-20")
-    scene()
   })
 }
 
@@ -454,7 +359,7 @@ test "plan fells seedlings only with --min-copies 0" with scenarios {
     4 faults without further removals, and 1 with them.
 
     """
-  with_seedlings(() => {
+  with_orchard(seedlings(), () => {
     command = "plan o --min-partners 1 --max-share 50"
     expect run_command(command) == CommandResult { exit_code: 1, stdout: by_default }
     expect run_command("{command} --min-copies 0")
@@ -473,9 +378,8 @@ test "all that plan prints and saves, and the exit code, match the model" (
   exit_code: u8 = if after.faults(true).is_empty() { 0 } else { 1 }
   var options = "--min-copies {min_copies}{most.map(n => " --most {n}") else ""}"
   for clone in request.culls { options.add(" --cull C{clone}") }
-  scenarios.run(main, autostart: false, () => {
-    write_world(world)
-    expect run_command("plan world {options_of(world)} {options} --save new.csv")
+  with_orchard(world.files(), () => {
+    expect run_command("plan o {options_of(world)} {options} --save new.csv")
       == CommandResult { exit_code, stdout }
     expect scenarios.read_file("new.csv") == after.files().map
   })
@@ -483,17 +387,16 @@ test "all that plan prints and saves, and the exit code, match the model" (
 
 test "plan's numbers are whole, and 0 or more" with scenarios {
   option = each("--most", "--min-copies")
-  with_example(() => {
-    expect run_command("plan example {option} -1")
-      == refusal("{option} must be at least 0 (see --help)")
-    expect run_command("plan example {option} 1.5")
+  with_orchard(example(), () => {
+    expect run_command("plan o {option} -1") == refusal("{option} must be at least 0 (see --help)")
+    expect run_command("plan o {option} 1.5")
       == refusal("{option} has to be an integer (see --help)")
   })
 }
 
 test "a name in a reason can't add a line to the plan, or control the terminal" with scenarios {
-  rows = "T1,Dal,0,0,alive\nT2,Dal,6,0,alive\n\"T\n\u{1b}[2J\",Eide,15,0,alive"
-  with_grafts("tree,clone,x,y,status\n{rows}", () => {
+  map = map_of(["T1,Dal,0,0,alive", "T2,Dal,6,0,alive", "\"T\n\u{1b}[2J\",Eide,15,0,alive"])
+  with_orchard(grafts(map), () => {
     expect run_command("plan o --most 0").stdout
       .contains("  T2 (Dal)  needed by T\u{fffd}\u{fffd}[2J\n")
   })
@@ -518,7 +421,7 @@ const noted_map = """
 
 // The folder next/ has all the files but the map.
 fn with_next_folder(scene: fn()) {
-  with_grafts(noted_map, () => {
+  with_orchard(grafts(noted_map), () => {
     for name in ["pedigree.csv", "flowering.csv", "weights.csv"] {
       write_file("next/{name}", scenarios.read_file("o/{name}") else panic("it was written"))
     }
@@ -555,7 +458,7 @@ test "check agrees with plan about the map that it saved, which keeps its notes"
 
 test "plan won't save over anything, even if the disk is full" with scenarios {
   name = each("o/map.csv", "o")
-  with_grafts(grafts_map, () => {
+  with_orchard(grafts(), () => {
     if each(false, true) {
       scenarios.main_host().edit_disk(disk => { disk.free_bytes = 0 })
     }
@@ -568,7 +471,7 @@ test "plan won't save over anything, even if the disk is full" with scenarios {
 
 test "a map that can't be written exits with 3, and leaves nothing" with scenarios {
   (name, free_bytes) = each(("new.csv", 100), ("nowhere/new.csv", 1_000_000))
-  with_grafts(grafts_map, () => {
+  with_orchard(grafts(), () => {
     scenarios.main_host().edit_disk(disk => { disk.free_bytes = free_bytes })
     planned = run_command("plan o --save {name}")
     expect planned.exit_code == 3 and planned.stdout == ""
@@ -578,13 +481,13 @@ test "a map that can't be written exits with 3, and leaves nothing" with scenari
 }
 
 test "a map is saved whole or not at all, whatever fails" with scenarios {
-  with_grafts(grafts_map, () => {
+  with_orchard(grafts(), () => {
     scenarios.check_all_or_nothing("plan o {grafts_limits} --save new.csv")
   })
 }
 
 test "of two plans that save to one name at once, only one does" with scenarios {
-  with_grafts(grafts_map, () => {
+  with_orchard(grafts(), () => {
     scenarios.check_concurrent(
       "plan o --most 0 --save new.csv",
       "plan o {grafts_limits} --save new.csv",
@@ -611,7 +514,7 @@ test "a culled clone's standing trees go first, down to the last copy" with scen
     4 faults without further removals, and 2 with them.
 
     """
-  with_grafts(grafts_map, () => {
+  with_orchard(grafts(), () => {
     expect run_command("plan o --min-partners 2 --max-share 30 --cull Foss")
       == CommandResult { exit_code: 1, stdout: expected }
   })
@@ -635,7 +538,7 @@ test "culled trees go in the map's order, however often and in whatever order th
     4 faults without further removals, and 0 with them.
 
     """
-  with_grafts(grafts_map, () => {
+  with_orchard(grafts(), () => {
     expect run_command("plan o --min-partners 1 --max-share 50 --cull Gran --cull Foss --cull Gran")
       == CommandResult { stdout: expected }
   })
@@ -659,14 +562,14 @@ test "culled trees count toward --most, and one that's left isn't short of copie
     4 faults without further removals, and 2 with them.
 
     """
-  with_grafts(grafts_map, () => {
+  with_orchard(grafts(), () => {
     expect run_command("plan o --min-partners 1 --max-share 50 --cull Foss --cull Dal --most 3")
       == CommandResult { exit_code: 1, stdout: expected }
   })
 }
 
 test "culling a parent that has no tree changes nothing" with scenarios {
-  with_grafts(grafts_map, () => {
+  with_orchard(grafts(), () => {
     expect run_command("plan o {grafts_limits} --cull P") == CommandResult { stdout: grafts_plan }
   })
 }
@@ -687,7 +590,7 @@ test "a culled seedling goes without --min-copies 0" with scenarios {
     4 faults without further removals, and 2 with them.
 
     """
-  with_seedlings(() => {
+  with_orchard(seedlings(), () => {
     expect run_command("plan o --min-partners 1 --max-share 50 --cull S2")
       == CommandResult { exit_code: 1, stdout: expected }
   })
@@ -731,7 +634,7 @@ test "culled trees are marked in the saved map, and check agrees" with scenarios
 }
 
 test "a culled clone's name is matched exactly, apart from spaces around it" with scenarios {
-  with_grafts(grafts_map, () => {
+  with_orchard(grafts(), () => {
     expect run_command("plan o --cull gran") == refusal(`pedigree.csv: there's no clone "gran"`)
     expect run_command("plan o --cull Foss --cull Foss,Gran --save new.csv")
       == refusal(`pedigree.csv: there's no clone "Foss,Gran"`)
@@ -742,16 +645,17 @@ test "a culled clone's name is matched exactly, apart from spaces around it" wit
 }
 
 test "only plan takes --cull, and its help says so" with scenarios {
-  with_grafts(grafts_map, () => {
+  with_orchard(grafts(), () => {
     expect run_command("plan --help").stdout.contains("  --cull CLONE ")
     expect run_command("{each("check o", "sources o", "kinship o P Q")} --cull Foss")
       == refusal("unknown option --cull (see --help)")
   })
 }
 
-// The lists in a plan for these trees, without the lines above and below them. Pollen reaches 9 m.
+// Plants trees of `grafts` along a line, from rows of `tree,clone,x`. Expects their plan to have
+// just these lists, between its two opening lines and its two closing ones.
 fn expect_lists(rows: [Str], options: Str, lists: Str) {
-  with_grafts("tree,clone,x,y,status\n{rows.map(row => "{row},0,alive").join("\n")}", () => {
+  with_orchard(grafts(map_of(rows.map(row => "{row},0,alive"))), () => {
     parts = run_command("plan o {options}").stdout.split_text("\n\n").list()
     expect parts[1..parts.size - 1].join("\n") == lists
   })
@@ -828,20 +732,6 @@ test "a clone that was dominant at first doesn't hold back a culled tree" with s
   )
 }
 
-// The clones A to D are unrelated and flower together, and pollen reaches 6 m.
-fn with_strangers(map: Str, scene: fn()) {
-  periods = ["A", "B", "C", "D"].map(clone => "{clone},2026-05-01,2026-05-20\n")
-  scenarios.run(main, autostart: false, () => {
-    write_file("o/map.csv", map)
-    write_file("o/pedigree.csv", "clone,mother,father\nA,,\nB,,\nC,,\nD,,\n")
-    write_file("o/flowering.csv", "clone,start,end\n{periods.join("")}")
-    write_file("o/weights.csv", "up_to,weight\n6,1\n")
-    scene()
-  })
-}
-
-const two_trees = "tree,clone,x,y,status\nT1,A,0,0,alive\nT2,B,6,0,alive\n"
-
 test "ditto marks are refused in every file, and don't hide a row" with scenarios {
   (file, text) = each(
     (
@@ -853,7 +743,7 @@ test "ditto marks are refused in every file, and don't hide a row" with scenario
     ("weights.csv", "up_to,weight,source\n3,1,guess\n6,1,\"\n9,1,\"\n"),
   )
   message = `a quote isn't closed on this line, and may be a "ditto" mark. Write the cell out`
-  with_strangers(two_trees, () => {
+  with_orchard(strangers(), () => {
     write_file("o/{file}", text)
     expect run_command("{each("check", "plan")} o --min-partners 1 --max-share 100")
       == refusal("{file}, line 3: {message}")
@@ -882,11 +772,14 @@ test "a line of spaces or tabs is ignored in every file, and other quoted cells 
     2 faults.
 
     """
-  with_strangers(map.join("\n"), () => {
-    periods = "A,2026-05-01,2026-05-20\nB,2026-05-01,2026-05-20"
-    write_file("o/pedigree.csv", "clone,mother,father\n  \nA,,\nB,,\n\t\n")
-    write_file("o/flowering.csv", "clone,start,end\n  \n{periods}\n\t\n")
-    write_file("o/weights.csv", "up_to,weight\n  \n6,1\n\t\n")
+  files = Files {
+    pedigree: "clone,mother,father\n  \nA,,\nB,,\n\t\n",
+    flowering: "clone,start,end\n  \nA,2026-05-01,2026-05-20\nB,2026-05-01,2026-05-20\n\t\n",
+    map: map.join("\n"),
+    weights: "up_to,weight\n  \n6,1\n\t\n",
+  }
+
+  with_orchard(files, () => {
     expect run_command("check o --min-partners 1 --max-share 100")
       == CommandResult { exit_code: 1, stdout: expected }
     _ = run_command("plan o --min-partners 1 --max-share 100 --save new.csv")
@@ -902,7 +795,7 @@ fn kinship_of_a_and_b(rows: Str) -> CommandResult {
 test "names that look alike are refused, and don't hide a relationship" with scenarios {
   (name, twin) = each(("P1", "P1\u{200b}"), ("\u{c5}s", "A\u{30a}s"), ("P 1", "P\u{a0}1"))
   likeness = "looks like \"{name}\" on line 2 of pedigree.csv, but is spelled differently"
-  with_strangers(two_trees, () => {
+  with_orchard(strangers(), () => {
     expect kinship_of_a_and_b("{name},,\nA,{name},\nB,{twin},")
       == refusal("pedigree.csv, line 4: mother \"{twin}\" {likeness}")
     expect kinship_of_a_and_b("{name},,\n{twin},,\nA,{name},\nB,{twin},")
@@ -912,7 +805,7 @@ test "names that look alike are refused, and don't hide a relationship" with sce
 
 test "names that differ in case are two clones, and a decomposed name is fine alone"
     with scenarios {
-  with_strangers(two_trees, () => {
+  with_orchard(strangers(), () => {
     expect kinship_of_a_and_b("P1,,\np1,,\nA\u{30a}s,,\nA,P1,A\u{30a}s\nB,p1,A\u{30a}s")
       == CommandResult { stdout: "1/8\n" }
   })
@@ -922,7 +815,7 @@ test "wherever a clone is named, one that only looks like it is refused as such"
   twin = "B\u{200b}"
   likeness =
     "clone \"{twin}\" looks like \"B\" on line 3 of pedigree.csv, but is spelled differently"
-  with_strangers(two_trees.replace("T1,A", "T1,{twin}"), () => {
+  with_orchard(strangers(two_trees.replace("T1,A", "T1,{twin}")), () => {
     expect run_command("check o") == refusal("map.csv, line 2: {likeness}")
     write_file("o/map.csv", two_trees)
     expect run_command("{each("kinship o A", "plan o --cull")} {twin}")
@@ -933,9 +826,13 @@ test "wherever a clone is named, one that only looks like it is refused as such"
 }
 
 // Two pairs of trees stand far apart. T2 is of this clone.
-fn with_two_pairs(second: Str, scene: fn()) {
-  rows = "T1,A,0,0,alive\nT2,{second},6,0,alive\nT3,C,50,0,alive\nT4,D,56,0,alive\n"
-  with_strangers("tree,clone,x,y,status\n{rows}", scene)
+fn two_pairs(second: Str) -> Files {
+  strangers(map_of([
+    "T1,A,0,0,alive",
+    "T2,{second},6,0,alive",
+    "T3,C,50,0,alive",
+    "T4,D,56,0,alive",
+  ]))
 }
 
 test "plan lists the faults that culling would worsen" with scenarios {
@@ -955,7 +852,7 @@ test "plan lists the faults that culling would worsen" with scenarios {
     8 faults without further removals, and 5 with them.
 
     """
-  with_two_pairs("B", () => {
+  with_orchard(two_pairs("B"), () => {
     expect run_command("plan o --cull A") == CommandResult { exit_code: 1, stdout: expected }
   })
 }
@@ -976,7 +873,7 @@ test "plan lists the faults that parting two copies would worsen" with scenarios
     8 faults without further removals, and 5 with them.
 
     """
-  with_two_pairs("A", () => {
+  with_orchard(two_pairs("A"), () => {
     expect run_command("plan o") == CommandResult { exit_code: 1, stdout: expected }
   })
 }
@@ -987,9 +884,8 @@ test "a dominant clone is only listed as worse if its printed share rises" with 
     ("0.0001", ""),
     ("0.001", "  dominant  A  49.98% of the seed without them, 50.00% with them"),
   )
-  rows = "T1,A,0,0,alive\nT2,B,1,0,alive\nT3,B,4,0,alive\nT4,A,5,0,alive"
-  with_strangers("tree,clone,x,y,status\n{rows}", () => {
-    write_file("o/weights.csv", "up_to,weight\n1,1\n3,{trace}")
+  map = map_of(["T1,A,0,0,alive", "T2,B,1,0,alive", "T3,B,4,0,alive", "T4,A,5,0,alive"])
+  with_orchard(Files { ..strangers(map), weights: "up_to,weight\n1,1\n3,{trace}" }, () => {
     planned = run_command("plan o --min-partners 0 --max-share 40").stdout
     expect planned.contains("Further removals (1):\n  T2 (B)")
     expect planned.lines().filter(line => line.contains("dominant")).join("\n") == listed
