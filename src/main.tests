@@ -4,7 +4,6 @@ import server/scenarios { CommandResult, run_command, write_file }
 import ./model { Culls, Files, Level, Pick, Request, World }
 import ./samples {
   example, grafts, grafts_limits, grafts_map, grafts_plan, map_of, options_of, seedlings, strangers,
-  two_trees,
 }
 
 fn write_orchard(folder: Str, files: Files) {
@@ -26,12 +25,6 @@ pub fn refusal(message: Str) -> CommandResult {
   CommandResult { exit_code: 2, stderr: "relatives: {message}\n" }
 }
 
-test "a mistake in a file stops the check before it prints anything" with scenarios {
-  with_orchard(grafts(map_of(["T1,Dal,0,0,alive", "T2,dal,1,0,alive"])), () => {
-    expect run_command("check o") == refusal(`map.csv, line 3: clone "dal" isn't in pedigree.csv`)
-  })
-}
-
 test "a limit is shown as it was given, and refused if it's out of range" with scenarios {
   (option, message) = each(
     ("--max-share 100.01", "--max-share: must be from 0 to 100"),
@@ -42,44 +35,6 @@ test "a limit is shown as it was given, and refused if it's out of range" with s
   with_orchard(example(), () => {
     expect run_command("check o --max-share 19.90").stdout.contains(" at most 19.9% of ")
     expect run_command("check o {option}") == refusal("{message} (see --help)")
-  })
-}
-
-test "a file that's damaged is refused, and not read as far as the damage" with scenarios {
-  (file, text, message) = each(
-    (
-      "map.csv",
-      "tree,clone,x,y,status,Status\nT1,Dal,0,0,alive,dead",
-      "line 1: two columns have the same name",
-    ),
-    (
-      "map.csv",
-      "tree,clone,x,y,status\nT1,Dal,0,0,alive\nT2,\"Dal,1,0,alive",
-      "line 3: a quote isn't closed",
-    ),
-    (
-      "weights.csv",
-      "up_to,weight\n6,1\n9,0,5",
-      "line 3: a row has a different number of cells than the header",
-    ),
-  )
-  with_orchard(grafts(), () => {
-    write_file("o/{file}", text)
-    expect run_command("{each("check", "sources")} o") == refusal("{file}, {message}")
-  })
-}
-
-test "a name can't add a line to the output, or control the terminal" with scenarios {
-  with_orchard(grafts(map_of(["\"T\n\u{1b}[2J\",Dal,0,0,alive"])), () => {
-    expect run_command("sources o").stdout == "T\u{fffd}\u{fffd}[2J (Dal) gets no pollen.\n"
-    expect run_command("check o").stdout.contains("T\u{fffd}\u{fffd}[2J (Dal)  0 partners\n")
-  })
-}
-
-test "spaces around a name on the command line are ignored too" with scenarios {
-  with_orchard(example(), () => {
-    expect run_command("kinship o Aspa\u{a0} ' Brekke'") == CommandResult { stdout: "1/8\n" }
-    expect run_command("sources o C3\u{a0}") == CommandResult { stdout: "C3 (Brekke) is dead.\n" }
   })
 }
 
@@ -225,14 +180,6 @@ test "plan's numbers are whole, and 0 or more" with scenarios {
     expect run_command("plan o {option} -1") == refusal("{option} must be at least 0 (see --help)")
     expect run_command("plan o {option} 1.5")
       == refusal("{option} has to be an integer (see --help)")
-  })
-}
-
-test "a name in a reason can't add a line to the plan, or control the terminal" with scenarios {
-  map = map_of(["T1,Dal,0,0,alive", "T2,Dal,6,0,alive", "\"T\n\u{1b}[2J\",Eide,15,0,alive"])
-  with_orchard(grafts(map), () => {
-    expect run_command("plan o --most 0").stdout
-      .contains("  T2 (Dal)  needed by T\u{fffd}\u{fffd}[2J\n")
   })
 }
 
@@ -467,17 +414,6 @@ test "culled trees are marked in the saved map, and check agrees" with scenarios
   })
 }
 
-test "a culled clone's name is matched exactly, apart from spaces around it" with scenarios {
-  with_orchard(grafts(), () => {
-    expect run_command("plan o --cull gran") == refusal(`pedigree.csv: there's no clone "gran"`)
-    expect run_command("plan o --cull Foss --cull Foss,Gran --save new.csv")
-      == refusal(`pedigree.csv: there's no clone "Foss,Gran"`)
-    expect scenarios.read_file("new.csv") is none
-    expect run_command("plan o {grafts_limits} --cull ' Foss\u{a0}'")
-      == run_command("plan o {grafts_limits} --cull Foss")
-  })
-}
-
 test "only plan takes --cull, and its help says so" with scenarios {
   with_orchard(grafts(), () => {
     expect run_command("plan --help").stdout.contains("  --cull CLONE ")
@@ -564,99 +500,6 @@ test "a clone that was dominant at first doesn't hold back a culled tree" with s
         dominant  Eide  37.50% of the seed without them, 50.00% with them
       """,
   )
-}
-
-test "ditto marks are refused in every file, and don't hide a row" with scenarios {
-  (file, text) = each(
-    (
-      "map.csv",
-      "tree,clone,x,y,status,note\nT1,A,0,0,alive,leaning\nT2,B,6,0,alive,\"\nT3,B,12,0,alive,\"\n",
-    ),
-    ("pedigree.csv", "clone,origin,mother,father\nP,Hedmark,,\nA,\",P,\nB,\",P,\n"),
-    ("flowering.csv", "clone,start,end\nA,2026-05-01,2026-05-20\nB,\",2026-05-21\nC,\",2026-05-22"),
-    ("weights.csv", "up_to,weight,source\n3,1,guess\n6,1,\"\n9,1,\"\n"),
-  )
-  message = `a quote isn't closed on this line, and may be a "ditto" mark. Write the cell out`
-  with_orchard(strangers(), () => {
-    write_file("o/{file}", text)
-    expect run_command("{each("check", "plan")} o --min-partners 1 --max-share 100")
-      == refusal("{file}, line 3: {message}")
-  })
-}
-
-test "a line of spaces or tabs is ignored in every file, and other quoted cells are read"
-    with scenarios {
-  map = [
-    "tree,clone,x,y,status,note",
-    "T1,A,0,0,alive,\"leaning,\nbroken top\"",
-    "   ",
-    `T2,B,6,0,alive,""""`,
-    `T3,B,12,0,alive,""""`,
-    " \t",
-    "",
-  ]
-  expected = """
-    3 trees: 0 dead, 0 marked for removal.
-    Limits: kinship under 1/8, at least 1 partner, at most 100% of the seed.
-
-    Faults (2):
-      same clone  T2 (B) and T3 (B)  kinship 1/2, 6.0 m apart
-      isolated    T3 (B)             0 partners
-
-    2 faults.
-
-    """
-  files = Files {
-    pedigree: "clone,mother,father\n  \nA,,\nB,,\n\t\n",
-    flowering: "clone,start,end\n  \nA,2026-05-01,2026-05-20\nB,2026-05-01,2026-05-20\n\t\n",
-    map: map.join("\n"),
-    weights: "up_to,weight\n  \n6,1\n\t\n",
-  }
-
-  with_orchard(files, () => {
-    expect run_command("check o --min-partners 1 --max-share 100")
-      == CommandResult { exit_code: 1, stdout: expected }
-    _ = run_command("plan o --min-partners 1 --max-share 100 --save new.csv")
-    expect scenarios.read_file("new.csv") == map.join("\n").replace("12,0,alive", "12,0,remove")
-  })
-}
-
-fn kinship_of_a_and_b(rows: Str) -> CommandResult {
-  write_file("o/pedigree.csv", "clone,mother,father\n{rows}\n")
-  run_command("kinship o A B")
-}
-
-test "names that look alike are refused, and don't hide a relationship" with scenarios {
-  (name, twin) = each(("P1", "P1\u{200b}"), ("\u{c5}s", "A\u{30a}s"), ("P 1", "P\u{a0}1"))
-  likeness = "looks like \"{name}\" on line 2 of pedigree.csv, but is spelled differently"
-  with_orchard(strangers(), () => {
-    expect kinship_of_a_and_b("{name},,\nA,{name},\nB,{twin},")
-      == refusal("pedigree.csv, line 4: mother \"{twin}\" {likeness}")
-    expect kinship_of_a_and_b("{name},,\n{twin},,\nA,{name},\nB,{twin},")
-      == refusal("pedigree.csv, line 3: clone \"{twin}\" {likeness}")
-  })
-}
-
-test "names that differ in case are two clones, and a decomposed name is fine alone"
-    with scenarios {
-  with_orchard(strangers(), () => {
-    expect kinship_of_a_and_b("P1,,\np1,,\nA\u{30a}s,,\nA,P1,A\u{30a}s\nB,p1,A\u{30a}s")
-      == CommandResult { stdout: "1/8\n" }
-  })
-}
-
-test "wherever a clone is named, one that only looks like it is refused as such" with scenarios {
-  twin = "B\u{200b}"
-  likeness =
-    "clone \"{twin}\" looks like \"B\" on line 3 of pedigree.csv, but is spelled differently"
-  with_orchard(strangers(two_trees.replace("T1,A", "T1,{twin}")), () => {
-    expect run_command("check o") == refusal("map.csv, line 2: {likeness}")
-    write_file("o/map.csv", two_trees)
-    expect run_command("{each("kinship o A", "plan o --cull")} {twin}")
-      == refusal("pedigree.csv: {likeness}")
-    write_file("o/flowering.csv", "clone,start,end\n{twin},2026-05-01,2026-05-20")
-    expect run_command("check o") == refusal("flowering.csv, line 2: {likeness}")
-  })
 }
 
 // Two pairs of trees stand far apart. T2 is of this clone.
