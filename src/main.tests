@@ -4,17 +4,13 @@ import server/scenarios { CommandResult, run_command, write_file }
 import ./model { Files }
 import ./samples { example, grafts }
 
-fn write_orchard(folder: Str, files: Files) {
-  write_file("{folder}/pedigree.csv", files.pedigree)
-  write_file("{folder}/flowering.csv", files.flowering)
-  write_file("{folder}/map.csv", files.map)
-  write_file("{folder}/weights.csv", files.weights)
-}
-
 // Runs the scene on a machine that has this orchard in the folder o.
 pub fn with_orchard(files: Files, scene: fn()) {
   scenarios.run(main, autostart: false, () => {
-    write_orchard("o", files)
+    write_file("o/pedigree.csv", files.pedigree)
+    write_file("o/flowering.csv", files.flowering)
+    write_file("o/map.csv", files.map)
+    write_file("o/weights.csv", files.weights)
     scene()
   })
 }

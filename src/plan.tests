@@ -27,7 +27,7 @@ test "the trees are proposed in the model's order" (
   expect plan_for(world, request).1 == world.proposals(request)
 }
 
-// This takes the ticket's words alone, and none of the model's rules for choosing.
+// This doesn't use the model's rules for choosing, so it would catch a slip that both had made.
 test "if that adds no fault, all the culled trees go first, in the map's order" (
   world: World,
   min_copies: Level,

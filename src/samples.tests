@@ -4,7 +4,7 @@ import ./model { Files, World }
 
 pub fn map_of(rows: [Text]) -> Text { "tree,clone,x,y,status\n{rows.join("\n")}" }
 
-fn pedigree_of(rows: [Str]) -> Text { "clone,mother,father\n{rows.join("\n")}" }
+pub fn pedigree_of(rows: [Str]) -> Text { "clone,mother,father\n{rows.join("\n")}" }
 
 fn flowering_together(clones: [Str]) -> Text {
   "clone,start,end\n{clones.map(clone => "{clone},2026-05-10,2026-05-20").join("\n")}"
@@ -98,6 +98,15 @@ pub fn strangers(map: Str = two_trees) -> Files {
     flowering: flowering_together(["A", "B", "C", "D"]),
     map,
     weights: "up_to,weight\n6,1\n",
+  }
+}
+
+// As `strangers`, but A and B are half siblings, and there's a fifth clone, E.
+pub fn half_siblings(map: Str) -> Files {
+  Files {
+    ..strangers(map),
+    pedigree: pedigree_of(["P,,", "A,P,", "B,P,", "C,,", "D,,", "E,,"]),
+    flowering: flowering_together(["P", "A", "B", "C", "D", "E"]),
   }
 }
 

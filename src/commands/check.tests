@@ -2,7 +2,7 @@
 import server/scenarios { CommandResult, run_command }
 import ../main { with_orchard }
 import ../model { Files, World }
-import ../samples { example, grafts, map_of, options_of }
+import ../samples { example, grafts, half_siblings, map_of, options_of, pedigree_of }
 
 test "the example's whole report" with scenarios {
   expected = """
@@ -57,6 +57,39 @@ test "relatives just inside the last band are reported, whatever the decimals" w
   })
 }
 
+// All three clones are full siblings. T3 is a millimeter past the band, and C flowers a day late.
+test "a pair is a fault half a millimeter past the band, and by one day over New Year"
+    with scenarios {
+  files = Files {
+    pedigree: pedigree_of(["P,,", "Q,,", "A,P,Q", "B,P,Q", "C,P,Q"]),
+    flowering: """
+      clone,start,end
+      A,2025-12-20,2026-01-10
+      B,2019-01-10,2019-01-25
+      C,2026-01-11,2026-01-25
+      """,
+    map: map_of([
+      "T1,A,0,0,alive", "T2,B,6.0005,0,alive", "T3,B,-6.001,0,alive", "T4,C,0,-6,alive",
+    ]),
+    weights: "up_to,weight\n6,1",
+  }
+
+  expected = """
+    4 trees: 0 dead, 0 marked for removal.
+    Limits: kinship under 1/4, at least 0 partners, at most 100% of the seed.
+
+    Faults (1):
+      relatives  T1 (A) and T2 (B)  kinship 1/4, 6.0 m apart
+
+    1 fault.
+
+    """
+  with_orchard(files, () => {
+    expect run_command("check o --close 0.25 --min-partners 0 --max-share 100")
+      == CommandResult { exit_code: 1, stdout: expected }
+  })
+}
+
 test "check names the removals that would isolate a tree" with scenarios {
   with_orchard(example(), () => {
     checked = run_command("check o")
@@ -83,6 +116,35 @@ test "check names every removal that costs a tree a partner, in the map's order"
   with_orchard(grafts(map), () => {
     expect run_command("check o").stdout
       .contains("  isolated  A1 (Dal)   3 partners now, 1 without A4, A3, A2\n")
+  })
+}
+
+test "one removal can create some faults, leave one and clear another" with scenarios {
+  map = map_of([
+    "T1,A,0,0,alive", "T2,B,6,0,remove", "T3,C,12,0,alive", "T4,D,18,0,alive", "T5,E,50,0,alive",
+    "T6,A,56,0,dead",
+  ])
+  expected = """
+    6 trees: 1 dead, 1 marked for removal.
+    Limits: kinship under 1/8, at least 1 partner, at most 40% of the seed.
+
+    Faults that the removals would create (3):
+      isolated  T1 (A)  1 partner now, 0 without T2
+      dominant  C       31.25% of the seed now, 50.00% after
+      dominant  D       18.75% of the seed now, 50.00% after
+
+    Faults that the removals would leave (1):
+      isolated  T5 (E)  0 partners
+
+    Faults that the removals would clear (1):
+      relatives  T1 (A) and T2 (B)  kinship 1/8, 6.0 m apart
+
+    2 faults now, and 4 after the removals.
+
+    """
+  with_orchard(half_siblings(map), () => {
+    expect run_command("check o --min-partners 1 --max-share 40")
+      == CommandResult { exit_code: 1, stdout: expected }
   })
 }
 

@@ -1,7 +1,7 @@
 // `plan --cull`: the order of the culled trees, and which of them must stay.
 import server/scenarios { CommandResult, run_command }
 import ../main { with_orchard }
-import ../samples { grafts, grafts_limits, grafts_plan, map_of, seedlings }
+import ../samples { grafts, grafts_limits, grafts_plan, map_of, seedlings, strangers }
 
 test "a culled clone's standing trees go first, down to the last copy" with scenarios {
   expected = """
@@ -101,6 +101,56 @@ test "a culled seedling goes without --min-copies 0" with scenarios {
   with_orchard(seedlings(), () => {
     expect run_command("plan o --min-partners 1 --max-share 50 --cull S2")
       == CommandResult { exit_code: 1, stdout: expected }
+  })
+}
+
+// A2 can only go once A1, which needs it, has gone.
+test "a culled tree may go after a close relative, and one that stays is no fault" with scenarios {
+  expected = """
+    12 trees: 1 dead, 1 marked for removal.
+    Limits: kinship under 1/8, at least 2 partners, at most 30% of the seed.
+
+    Further removals (4):
+      A1 (Foss)  clears 1 pair
+      A2 (Gran)  clears 0 pairs
+      C4 (Dal)   clears 1 pair
+      C3 (Aspa)  clears 2 pairs
+
+    Culled trees that must stay (1):
+      B4 (Gran)  needed by A4
+
+    Inbreeding of the seed: 5.97% without further removals, 0.00% with them.
+    4 faults without further removals, and 0 with them.
+
+    """
+  with_orchard(grafts(), () => {
+    expect run_command("plan o {grafts_limits} --cull Gran") == CommandResult { stdout: expected }
+  })
+}
+
+// T1 is passed over for T5, but T6's turn never comes.
+test "with --most, only a culled tree that had its turn is said to have to stay" with scenarios {
+  map = map_of([
+    "T1,A,0,0,alive", "T2,B,6,0,alive", "T3,C,100,0,alive", "T4,D,106,0,alive", "T5,A,200,0,alive",
+    "T6,A,300,0,alive",
+  ])
+  expected = """
+    6 trees: 0 dead, 0 marked for removal.
+    Limits: kinship under 1/8, at least 0 partners, at most 30% of the seed.
+
+    Further removals (1):
+      T5 (A)  clears 0 pairs
+
+    Culled trees that must stay (1):
+      T1 (A)  would make C dominant
+
+    Inbreeding of the seed: 0.00% without further removals, 0.00% with them.
+    0 faults without further removals, and 0 with them.
+
+    """
+  with_orchard(strangers(map), () => {
+    expect run_command("plan o --min-partners 0 --max-share 30 --cull A --most 1")
+      == CommandResult { stdout: expected }
   })
 }
 

@@ -2,7 +2,7 @@
 import server/scenarios { CommandResult, run_command, write_file }
 import ../main { refusal, with_orchard }
 import ../model { Files }
-import ../samples { grafts, map_of, strangers }
+import ../samples { grafts, map_of, pedigree_of, strangers }
 
 test "a mistake in a file stops the check before it prints anything" with scenarios {
   with_orchard(grafts(map_of(["T1,Dal,0,0,alive", "T2,dal,1,0,alive"])), () => {
@@ -31,6 +31,14 @@ test "a file that's damaged is refused, and not read as far as the damage" with 
   with_orchard(grafts(), () => {
     write_file("o/{file}", text)
     expect run_command("{each("check", "sources")} o") == refusal("{file}, {message}")
+  })
+}
+
+test "a pedigree that loops is refused" with scenarios {
+  circle = "A comes from B comes from C comes from A"
+  with_orchard(Files { ..strangers(), pedigree: pedigree_of(["A,B,", "B,,C", "C,A,"]) }, () => {
+    expect run_command("kinship o A B")
+      == refusal("pedigree.csv, line 2: a clone is its own ancestor: {circle}")
   })
 }
 

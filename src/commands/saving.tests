@@ -1,7 +1,7 @@
 // `plan --save`: what the new map holds, and that no file is harmed.
 import server/scenarios { CommandResult, run_command, write_file }
 import ../main { refusal, with_orchard }
-import ../samples { grafts, grafts_limits, grafts_map, grafts_plan }
+import ../samples { grafts, grafts_limits, grafts_map, grafts_plan, map_of, strangers }
 
 const noted_map = """
   tree,clone,x,y,status,note
@@ -115,6 +115,18 @@ test "a map that can't be written exits with 3, and leaves nothing" with scenari
     expect planned.exit_code == 3 and planned.stdout == ""
     scenarios.main_host()
       .edit_disk(disk => { expect disk.files.keys().all(path => path.starts_with("o/")) })
+  })
+}
+
+test "a missing folder is reported, even if no tree is proposed" with scenarios {
+  map = map_of([
+    "T1,A,0,0,alive", "T2,B,6,0,alive", "T3,C,100,0,alive", "T4,D,106,0,alive", "T5,A,200,0,alive",
+    "T6,A,300,0,alive",
+  ])
+  message = `the map wasn't saved: "nowhere/new.csv": no such file or folder`
+  with_orchard(strangers(map), () => {
+    expect run_command("plan o --save nowhere/new.csv")
+      == CommandResult { exit_code: 3, stderr: "relatives: {message}\n" }
   })
 }
 
