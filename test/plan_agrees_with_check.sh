@@ -1,26 +1,16 @@
 #!/bin/sh
 # Plans for 10,000 trees, 5 m apart, where pollen reaches 30 m, and checks the maps that are saved.
 set -eu
+. "$(dirname "$0")/helpers.sh"
 
 # Makes an orchard. About `percent` of its trees are copies of the unrelated clone G, and the rest
 # are drawn from `clones` full siblings. With 10,000 of those, each tree is a seedling.
-plant() {
+plant_siblings() {
   folder=$1 percent=$2 clones=$3
-  mkdir "$folder"
-  printf 'up_to,weight\n7.5,1\n15,0.333333\n30,0.1\n' > "$folder/weights.csv"
-  awk -v n="$clones" 'BEGIN {
-    print "clone,mother,father\nP,,\nQ,,\nG,,"; for (c = 0; c < n; c++) print "C" c ",P,Q"
-  }' > "$folder/pedigree.csv"
-  awk -F, 'NR == 1 { print "clone,start,end" } NR > 1 { print $1 ",2026-05-01,2026-05-20" }' \
-    "$folder/pedigree.csv" > "$folder/flowering.csv"
-  awk -v n="$clones" -v percent="$percent" 'BEGIN {
-    print "tree,clone,x,y,status"
-    for (t = 0; t < 10000; t++) {
-      draw = (draw * 1237 + 12345) % 1000003
-      clone = draw % 100 < percent ? "G" : "C" (n == 10000 ? t : int(draw / 100) % n)
-      print "T" t "," clone "," 5 * (t % 100) "," 5 * int(t / 100) ",alive"
-    }
-  }' > "$folder/map.csv"
+  sibling="$clones == 10000 ? t : int(draw / 100) % $clones"
+  clone="draw % 100 < $percent ? \"G\" : \"C\" ($sibling)"
+  { printf '%s,,\n' P Q G; seq -f 'C%g,P,Q' 0 $((clones - 1)); } \
+    | plant "$folder" 100 '7.5,1 15,0.333333 30,0.1' "$clone"
 }
 
 # `options` are for plan alone, and the rest are for check too.
@@ -42,21 +32,21 @@ plan_and_check() {
 }
 
 # Thousands of trees are needed as partners.
-plant grafts 0 25
+plant_siblings grafts 0 25
 plan_and_check grafts '--min-copies 1' --min-partners 22
 
 # G is soon at its limit, and then most of the seedlings are barred at one turn in five.
-plant seedlings 19 10000
+plant_siblings seedlings 19 10000
 plan_and_check seedlings '--min-copies 0'
 
 # Three clones of 25 can go altogether.
 cull='--cull C1 --cull C2 --cull C3'
-plant culled 0 25
+plant_siblings culled 0 25
 plan_and_check culled "$cull"
 if grep ',C[123],.*,alive$' culled/map.csv; then exit 1; fi
 
 # Three of six can't, or the rest would be dominant. So thousands are passed over at every turn.
-plant crowded 0 6
+plant_siblings crowded 0 6
 plan_and_check crowded "$cull"
 left=$(grep -c ',C[123],.*,alive$' crowded/map.csv)
 [ "$left" -gt 1000 ] && tr -d , < planned | grep -qx "Culled trees that must stay ($left):" \
