@@ -23,11 +23,11 @@ pub data Outcome { faults: Int, inbreeding: Share }
 
 pub data Plan {
   removals: List<Removal>,
-  passed_over: List<Barred>,  // the culled trees that had their turn, and can't go
-  must_stay: List<Barred>,    // the close relatives that can't go
-  worsened: Worsened,         // the faults that stay, and get worse
-  before: Outcome,            // without these removals
-  after: Outcome,             // with them
+  culled_that_stay: List<Barred>,     // the culled trees that had their turn, and can't go
+  relatives_that_stay: List<Barred>,  // the close relatives that can't go, culled or not
+  worsened: Worsened,                 // the faults that stay, and get worse
+  before: Outcome,                    // without these removals
+  after: Outcome,                     // with them
 }
 
 // The orchard with these trees marked too.
@@ -66,7 +66,7 @@ pub fn propose(
 
   // A culled tree is only said to have to stay if felling it too would add a fault.
   spec felled = thinned(orchard, result.removals)
-  claim every kept in result.passed_over {
+  claim every kept in result.culled_that_stay {
     is_left(felled, kept.tree)
       and not adds_no_fault(orchard, felled.marking(kept.tree), pedigree, limits)
   }
@@ -100,19 +100,26 @@ pub fn propose(
     planner.fell(tree, crop, edit kinships)
   }
 
-  left = orchard.in_map_order().filter(tree => planner.is_unwanted(tree))
-  passed_over = left.filter(
-    tree => planner.is_culled[tree]
-      and (removals.size != most or removals.any(later => planner.goes_before(tree, later.tree)))
-  )
+  unwanted = orchard.in_map_order().filter(tree => planner.is_unwanted(tree))
+  culled_left =
+    unwanted.filter(tree => planner.is_culled[tree] and had_its_turn(planner, tree, removals, most))
+  relatives_left = unwanted.filter(tree => planner.is_candidate(tree))
   Plan {
     removals,
-    passed_over: planner.barred(passed_over, kinships.pedigree),
-    must_stay: planner.barred(left.filter(tree => planner.is_candidate(tree)), kinships.pedigree),
+    culled_that_stay: planner.barred(culled_left, kinships.pedigree),
+    relatives_that_stay: planner.barred(relatives_left, kinships.pedigree),
     worsened: worsened.find(orchard, planner.first_crop, planner.stand, limits),
     before,
     after: outcome(planner.stand, edit kinships, limits),
   }
+}
+
+// Whether a culled tree that's still standing was ever passed over. Unless `most` stopped the plan,
+// it went on until every tree had been tried. Otherwise this one was only reached if a tree that
+// comes after it was felled.
+fn had_its_turn(planner: Planner, tree: TreeId, removals: [Removal], most: Count?) -> Bool {
+  was_stopped = removals.size == most
+  not was_stopped or removals.any(removal => planner.goes_before(tree, removal.tree))
 }
 
 fn outcome(stand: Stand, edit kinships: Kinships, limits: Limits) -> Outcome {

@@ -177,8 +177,10 @@ pub fn proposal(orchard: Orchard, pedigree: Pedigree, limits: Limits, plan: Plan
     text.add(section("Further removals ({rows.size.with_commas()}):", rows, []))
   }
 
-  text.add(barred_section("Culled trees that must stay", orchard, pedigree, plan.passed_over))
-  text.add(barred_section("Close relatives that must stay", orchard, pedigree, plan.must_stay))
+  text.add(barred_section("Culled trees that must stay", orchard, pedigree, plan.culled_that_stay))
+  text.add(
+    barred_section("Close relatives that must stay", orchard, pedigree, plan.relatives_that_stay)
+  )
   text.add(worsened_section(orchard, pedigree, plan.worsened))
 
   (before, after) = (plan.before, plan.after)
