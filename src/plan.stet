@@ -102,7 +102,7 @@ pub fn propose(
 
   unwanted = orchard.in_map_order().filter(tree => planner.is_unwanted(tree))
   culled_left =
-    unwanted.filter(tree => planner.is_culled[tree] and had_its_turn(planner, tree, removals, most))
+    unwanted.filter(tree => planner.is_culled(tree) and had_its_turn(planner, tree, removals, most))
   relatives_left = unwanted.filter(tree => planner.is_candidate(tree))
   Plan {
     removals,
@@ -132,6 +132,21 @@ fn outcome(stand: Stand, edit kinships: Kinships, limits: Limits) -> Outcome {
   }
 }
 
+// A tree is judged as culled if its clone is, even if it has close relatives too. The columns say
+// what can bar each kind, and `Planner.goes_before` has their order.
+// - `keeps_min_copies`: its clone has to keep `min_copies` standing trees.
+// - `spares_isolated`: a tree that's isolated already can't lose a partner to it. No tree may
+//   become isolated in either case.
+// - `baseline`: it can't make a clone dominant that wasn't then.
+//
+// So nothing bars a culled tree but a fault that the whole plan would add.
+table Kind | keeps_min_copies: Bool | spares_isolated: Bool | baseline: Baseline {
+  culled   | false                  | false                 | :at_first
+  relative | true                   | true                  | :at_this_turn
+}
+
+type Baseline = at_first | at_this_turn
+
 // A tree's standing partners that are too close: how many, and their sum of weight times kinship.
 data Burden { pairs: Int = 0, sum: Fraction = Fraction.whole(0) }
 
@@ -140,7 +155,7 @@ data Burden { pairs: Int = 0, sum: Fraction = Fraction.whole(0) }
 data Memo { bar: Bar? = none, changes: Map<CloneId, Change> = Map() }
 
 // `first_orchard` and `first_crop` are from before any tree was proposed. `copies` counts each
-// clone's standing trees, and `is_culled`, `burdens` and `memos` have an entry for each tree.
+// clone's standing trees, and `kinds`, `burdens` and `memos` have an entry for each tree.
 // `suspect` is the last clone that any tree would have made dominant.
 type Planner {
   stand: Stand,
@@ -148,7 +163,7 @@ type Planner {
   first_crop: Tally,
   limits: Limits,
   min_copies: Count,
-  is_culled: List<Bool>,
+  kinds: List<Kind>,
   copies: List<Int>,
   burdens: List<Burden>,
   memos: List<Memo>,
@@ -193,7 +208,7 @@ fn Planner.new(
     stand,
     limits,
     min_copies,
-    is_culled: orchard.trees.map(tree => culled.has(tree.clone)),
+    kinds: orchard.trees.map(tree => if culled.has(tree.clone) { Kind.culled } else { :relative }),
     copies: List.filled(clone_count, 0),
     burdens: List.filled(orchard.trees.size, Burden {}),
     memos: List.filled(orchard.trees.size, Memo {}),
@@ -250,23 +265,35 @@ fn Planner.fell(edit self, id: TreeId, take crop: Tally, edit kinships: Kinships
   @stand.fell(id, crop)
 }
 
+fn Planner.is_culled(self, id: TreeId) -> Bool { @kinds[id] is :culled }
+
 fn Planner.is_candidate(self, id: TreeId) -> Bool { @burdens[id].pairs > 0 }
 
 // Whether the tree is one to fell, unless it's barred.
 fn Planner.is_unwanted(self, id: TreeId) -> Bool {
-  (@is_culled[id] or @is_candidate(id)) and @stand.orchard.trees[id].is_standing(:after_removals)
+  (@is_culled(id) or @is_candidate(id)) and @stand.orchard.trees[id].is_standing(:after_removals)
 }
 
 fn Planner.copies_of(self, id: TreeId) -> Int { @copies[@stand.orchard.trees[id].clone] }
 
+// Culled trees go first, in the map's order.
 fn Planner.goes_before(self, a: TreeId, b: TreeId) -> Bool {
-  if @is_culled[a] != @is_culled[b] { return @is_culled[a] }
-  if not @is_culled[a] {
-    order = @burdens[a].sum.compare(@burdens[b].sum)
-    if order != 0 { return order > 0 }
-    if @copies_of(a) != @copies_of(b) { return @copies_of(a) > @copies_of(b) }
+  match (@kinds[a], @kinds[b]) {
+    (:culled, :culled) => @is_earlier_in_map(a, b)
+    (:culled, :relative) => true
+    (:relative, :culled) => false
+    (:relative, :relative) => @is_worse_relative(a, b)
   }
+}
 
+fn Planner.is_worse_relative(self, a: TreeId, b: TreeId) -> Bool {
+  order = @burdens[a].sum.compare(@burdens[b].sum)
+  if order != 0 { return order > 0 }
+  if @copies_of(a) != @copies_of(b) { return @copies_of(a) > @copies_of(b) }
+  @is_earlier_in_map(a, b)
+}
+
+fn Planner.is_earlier_in_map(self, a: TreeId, b: TreeId) -> Bool {
   @stand.orchard.trees[a].line < @stand.orchard.trees[b].line
 }
 
@@ -324,20 +351,28 @@ fn Planner.would_make_dominant(edit self, id: TreeId, clone: CloneId) -> Bool {
   @becomes_dominant(id, clone, @stand.crop.share_after(clone, change))
 }
 
-// `after` is the clone's share without the tree. A culled tree is only barred by a fault that the
-// plan would add, so it may bring back one that was there at first.
+// `after` is the clone's share without the tree.
 fn Planner.becomes_dominant(self, id: TreeId, clone: CloneId, after: Share) -> Bool {
-  before = if @is_culled[id] { @first_crop.share(clone) } else { @stand.crop.share(clone) }
+  before = match @kinds[id].baseline {
+    :at_first => @first_crop.share(clone)
+    :at_this_turn => @stand.crop.share(clone)
+  }
+
   exceeds(after, @limits.max_share) and not exceeds(before, @limits.max_share)
 }
 
 fn Planner.has_too_few_copies(self, id: TreeId) -> Bool {
-  not @is_culled[id] and @copies_of(id) <= @min_copies
+  @kinds[id].keeps_min_copies and @copies_of(id) <= @min_copies
+}
+
+// Whether a tree that depends on this one is a reason to keep it.
+fn Planner.is_held_by(self, id: TreeId, dependent: TreeId) -> Bool {
+  @kinds[id].spares_isolated or @stand.other_clones(dependent) >= @limits.min_partners
 }
 
 // The tree is culled, and the clone was dominant at first.
 spec fn Planner.excuses(self, id: TreeId, clone: Int) -> Bool {
-  @is_culled.get(id) == true
+  @kinds.get(id) == Kind.culled
     and is_dominant(@first_orchard, @limits.max_share, clone, :after_removals)
 }
 
@@ -351,7 +386,7 @@ spec fn tips(orchard: Orchard, id: TreeId, clone: Int, limits: Limits) -> Bool {
 fn Planner.barred(self, trees: [TreeId], pedigree: Pedigree) -> List<Barred> {
   proved require @is_on_course(pedigree)
   claim every kept in result {
-    trees.has(kept.tree) and not (@is_culled[kept.tree] and @can_spare(kept.tree, pedigree))
+    trees.has(kept.tree) and not (@is_culled(kept.tree) and @can_spare(kept.tree, pedigree))
   }
 
   trees.filter_map(tree => if @judge(tree, pedigree) is :barred(bar) {
@@ -372,12 +407,12 @@ fn Planner.judge(self, id: TreeId, pedigree: Pedigree) -> Verdict {
     @can_spare(id, pedigree) and crop.is_that_of(before.marking(id))
   }
 
-  claim if result is :allowed(_) and not @is_culled[id] {
+  claim if result is :allowed(_) and not @is_culled(id) {
     adds_no_fault(before, before.marking(id), pedigree, @limits)
   }
 
   // Nothing holds back a culled tree but a fault that felling it would add.
-  claim if @is_culled[id] and @can_spare(id, pedigree) { result is :allowed(_) }
+  claim if @is_culled(id) and @can_spare(id, pedigree) { result is :allowed(_) }
 
   // No tree is said to be needed, and no clone to become dominant, unless it's so.
   claim if result is :barred(:needed_by(other)) {
@@ -388,9 +423,7 @@ fn Planner.judge(self, id: TreeId, pedigree: Pedigree) -> Verdict {
 
   if @has_too_few_copies(id) { return :barred(:too_few_copies) }
 
-  // A tree that's isolated already gains no fault, so it can't hold back a culled one.
-  dependents = @stand.dependents(id, @limits.min_partners)
-    .filter(other => not @is_culled[id] or @stand.other_clones(other) >= @limits.min_partners)
+  dependents = @stand.dependents(id, @limits.min_partners).filter(other => @is_held_by(id, other))
   if dependents.min_by(other => @stand.orchard.trees[other].line) is some(first) {
     // It has a partner to lose, so it's standing, and would count as isolated.
     prove depends_on(before, first, id, @limits.min_partners)
