@@ -6,7 +6,8 @@ import ./kinship { Kinships }
 import ./limits { Limits, rounded_percent }
 import ./orchard { Orchard, TreeId }
 import ./pedigree { Pedigree }
-import ./plan { Bar, Barred, Plan }
+import ./plan { Plan }
+import ./planner { Bar, Barred }
 import ./pollen
 import ./seed { Share }
 import ./weighting

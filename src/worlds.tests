@@ -1,9 +1,9 @@
 // Gives the model's orchards to the program.
 import ./input
 import ./limits { Hundredths, KinshipLimit, Limits }
-import ./model { World }
+import ./model { Pick, World }
 import ./orchard { Orchard }
-import ./pedigree { Pedigree }
+import ./pedigree { CloneId, Pedigree }
 
 pub fn read_world(world: World) -> (Pedigree, Orchard) {
   files = world.files()
@@ -18,4 +18,8 @@ pub fn limits_of(world: World) -> Limits {
     min_partners: world.min_partners,
     max_share: Hundredths(10 * (world.max_share_tens + 1)),
   }
+}
+
+pub fn ids_of(pedigree: Pedigree, clones: [Pick]) -> Set<CloneId> {
+  Set.of(clones.map(clone => pedigree.find("C{clone}") else panic("it's in the pedigree")))
 }
