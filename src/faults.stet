@@ -455,7 +455,8 @@ fn dominant_parents(orchard: Orchard, clone_count: Size, limit: Percent) -> List
       == range_list(0, clone_count).count(clone => is_dominant(orchard, limit, clone, stage))
   }
 
-  (now, after) = (seed.crop(orchard, :now), seed.crop(orchard, :after_removals))
+  now = seed.crop(orchard, clone_count, :now)
+  after = seed.crop(orchard, clone_count, :after_removals)
   var found = List<Dominant>()
   for clone in 0..clone_count {
     invariant are_the_dominant(found, orchard, clone, limit)

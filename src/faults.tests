@@ -28,7 +28,7 @@ test "a share of the seed is short of the exact one by less than a billionth" (
   is_after: Bool,
 ) {
   (pedigree, orchard) = read_world(world)
-  crop = seed.crop(orchard, if is_after { :after_removals } else { :now })
+  crop = seed.crop(orchard, pedigree.clones.size, if is_after { :after_removals } else { :now })
   for clone in 0..5 {
     (part, whole) = world.share(clone, is_after)
     share = crop.share(pedigree.find("C{clone}") else panic("it's in the pedigree"))

@@ -6,8 +6,8 @@ import ./limits { Count, Limits, exceeds }
 import ./orchard { Orchard, TreeId }
 import ./pedigree { CloneId, Pedigree }
 import ./pollen { partner_count }
-import ./seed { Share }
-import ./stand { Stand, Tally, depends_on }
+import ./seed { Crop, Share }
+import ./stand { Stand, depends_on }
 
 // Why a tree can't be felled.
 pub type Bar = too_few_copies | needed_by(TreeId) | would_make_dominant(CloneId)
@@ -37,7 +37,7 @@ data Burden { pairs: Int = 0, sum: Fraction = Fraction.whole(0) }
 pub type Planner {
   pub readonly stand: Stand,
   pub readonly first_orchard: ProofOnly<Orchard>,
-  pub readonly first_crop: Tally,
+  pub readonly first_crop: Crop,
   limits: Limits,
   min_copies: Count,
   kinds: List<Kind>,
@@ -53,7 +53,7 @@ pub spec fn is_left(orchard: Orchard, id: TreeId) -> Bool {
 
 // The trees that have been felled so far add no fault, and give no tree more partners.
 pub spec fn Planner.is_on_course(self, pedigree: Pedigree) -> Bool {
-  @first_crop.is_that_of(@first_orchard)
+  @first_crop.is_that_of(@first_orchard, :after_removals)
     and @first_crop.parentages.size == pedigree.clones.size
     and adds_no_fault(@first_orchard, @stand.orchard, pedigree, @limits)
     and every id in 0..@stand.orchard.trees.size {
@@ -137,14 +137,14 @@ spec fn tips(orchard: Orchard, id: TreeId, clone: Int, limits: Limits) -> Bool {
 }
 
 // The first reason why a tree can't be felled, or else the crop that felling it would leave.
-pub type Verdict = barred(Bar) | allowed(Tally)
+pub type Verdict = barred(Bar) | allowed(Crop)
 
 pub fn Planner.judge(self, id: TreeId, pedigree: Pedigree) -> Verdict {
   require id < @stand.orchard.trees.size, @stand.crop.parentages.size == pedigree.clones.size
   proved require @is_on_course(pedigree)
   spec before = @stand.orchard
   claim if result is :allowed(crop) {
-    @can_spare(id, pedigree) and crop.is_that_of(before.marking(id))
+    @can_spare(id, pedigree) and crop.is_that_of(before.marking(id), :after_removals)
   }
 
   claim if result is :allowed(_) and @kinds[id] is not :culled {
@@ -257,9 +257,9 @@ fn Planner.close_partners(self, id: TreeId, edit kinships: Kinships) -> List<(Tr
   })
 }
 
-pub fn Planner.fell(edit self, id: TreeId, take crop: Tally, edit kinships: Kinships) {
+pub fn Planner.fell(edit self, id: TreeId, take crop: Crop, edit kinships: Kinships) {
   require id < @stand.orchard.trees.size
-  proved require crop.is_that_of(@stand.orchard.marking(id))
+  proved require crop.is_that_of(@stand.orchard.marking(id), :after_removals)
   claim identical(kinships.pedigree, (old kinships).pedigree)
   claim @stand.orchard == (old @stand.orchard).marking(id) and @limits == old @limits
   claim @stand.crop.parentages.size == old @stand.crop.parentages.size

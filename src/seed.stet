@@ -19,8 +19,9 @@ pub const seeds_per_tree = 1_000_000_000
 // The number `part / whole`, or 0 if both are 0.
 pub data Share { part: Int, whole: Int } where 0 <= part <= whole
 
-// Each seed is counted twice, for its mother and for its father.
-pub type Crop { parentages: Map<CloneId, Int> = Map(), pub readonly total: Int = 0 }
+// How often each clone is a parent, by its id, and how often all are. So each seed is counted
+// twice, for its mother and for its father. It's a list, since `plan` often copies it.
+pub data Crop { parentages: List<Int>, total: Int }
 
 // How many of the first `trees` trees bear seed.
 spec fn bearers(orchard: Orchard, stage: Stage, trees: Int) -> Int {
@@ -83,31 +84,32 @@ pub proof fn estimate_is_close(orchard: Orchard, clone: Int, stage: Stage) {
 
 pub spec fn Share.ratio(self) -> Ratio { Ratio { top: @part, bottom: @whole } }
 
-pub spec fn Crop.ratio(self, clone: CloneId) -> Ratio {
-  Ratio { top: @parentages.get(clone) else 0, bottom: @total }
+pub spec fn Crop.is_that_of(self, orchard: Orchard, stage: Stage) -> Bool {
+  @total == estimated_share(orchard, 0, stage).bottom and every clone in 0..@parentages.size {
+    @parentages[clone] == estimated_share(orchard, clone, stage).top
+  }
 }
 
-pub fn crop(orchard: Orchard, stage: Stage) -> Crop {
-  claim every clone: CloneId {
-    result.ratio(clone) == estimated_share(orchard, clone, stage)
-  }
+pub fn crop(orchard: Orchard, clone_count: Size, stage: Stage) -> Crop {
+  claim result.parentages.size == clone_count and result.is_that_of(orchard, stage)
 
-  var estimate = Crop {}
+  var estimate = Crop { parentages: List.filled(clone_count, 0), total: 0 }
   for id, tree in orchard.trees {
+    invariant estimate.parentages.size == clone_count
     invariant estimate.total == 2 * seeds_per_tree * bearers(orchard, stage, id)
-    invariant every clone: CloneId {
-      (estimate.parentages.get(clone) else 0) == parentages_of(orchard, clone, stage, id)
+    invariant every clone in 0..clone_count {
+      estimate.parentages[clone] == parentages_of(orchard, clone, stage, id)
     }
 
     sources = pollen.sources(orchard, id, stage)
     if sources.is_empty() { continue }
 
     estimate.total += 2 * seeds_per_tree
-    estimate.parentages.get_or_insert(tree.clone, 0) += seeds_per_tree
+    estimate.parentages[tree.clone] += seeds_per_tree
     total = pollen.total_weight(sources)
     for father, source in sources {
-      invariant every clone: CloneId {
-        (estimate.parentages.get(clone) else 0)
+      invariant every clone in 0..clone_count {
+        estimate.parentages[clone]
           == parentages_of(orchard, clone, stage, id)
             + if _rest.has(clone) {
               if clone == tree.clone { seeds_per_tree } else { 0 }
@@ -116,7 +118,7 @@ pub fn crop(orchard: Orchard, stage: Stage) -> Crop {
             }
       }
 
-      estimate.parentages.get_or_insert(father, 0) += fathered(source.weight.units, total.units)
+      estimate.parentages[father] += fathered(source.weight.units, total.units)
     }
   }
 
@@ -134,7 +136,14 @@ pub fn fathered(weight: Int, total: Int) -> Int {
 }
 
 pub fn Crop.share(self, clone: CloneId) -> Share {
-  claim result.ratio() == @ratio(clone)
+  claim result.ratio() == Ratio { top: @parentages[clone], bottom: @total }
 
-  Share { part: @parentages.get(clone) else 0, whole: @total }
+  Share { part: @parentages[clone], whole: @total }
+}
+
+// What felling a tree would add to one clone's parentages, and to the total.
+pub data Change { parentages: Int = 0, total: Int = 0 }
+
+pub fn Crop.share_after(self, clone: CloneId, change: Change) -> Share {
+  Share { part: @parentages[clone] + change.parentages, whole: @total + change.total }
 }

@@ -13,7 +13,7 @@ fn row_crop(clones: [CloneId], stage: Stage) -> Crop {
     is_marked: at == 1,
   })
 
-  crop(Orchard(trees, Weighting { bands: [Band { up_to: 1, weight: 3 }] }), stage)
+  crop(Orchard(trees, Weighting { bands: [Band { up_to: 1, weight: 3 }] }), clones.size, stage)
 }
 
 fn is_share(share: Share, top: Int, bottom: Int) -> Bool {

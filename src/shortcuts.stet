@@ -4,7 +4,7 @@
 import ./orchard { Orchard, TreeId }
 import ./pedigree { CloneId, Pedigree }
 import ./planner { Bar, Planner, is_left }
-import ./stand { Change, Tally }
+import ./seed { Change, Crop }
 
 // Why a tree was last barred, and the changes that felling it would make to the clones that have
 // been asked about since its surroundings last changed.
@@ -19,13 +19,13 @@ pub fn Shortcuts.new(orchard: Orchard) -> Shortcuts {
 }
 
 // Returns the first unwanted tree that `Planner.judge` allows, with the crop that it would leave.
-pub fn Shortcuts.next_to_fell(edit self, planner: Planner, pedigree: Pedigree) -> (TreeId, Tally)? {
+pub fn Shortcuts.next_to_fell(edit self, planner: Planner, pedigree: Pedigree) -> (TreeId, Crop)? {
   require planner.stand.crop.parentages.size == pedigree.clones.size
   proved require planner.is_on_course(pedigree)
   claim if result is some((id, crop)) {
     is_left(planner.stand.orchard, id)
       and planner.can_spare(id, pedigree)
-      and crop.is_that_of(planner.stand.orchard.marking(id))
+      and crop.is_that_of(planner.stand.orchard.marking(id), :after_removals)
   }
 
   loop {

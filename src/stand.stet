@@ -9,8 +9,8 @@ import ./pollen {
   marking_takes_one_partner, partner_count, pollen_at_stake, pollen_from,
 }
 import ./seed {
-  Share, bearers_lost, estimated_share, fathered, marking_changes_nearby_crops, parentages_by,
-  parentages_gained, seeds_per_tree,
+  Change, Crop, bearers_lost, estimated_share, fathered, marking_changes_nearby_crops,
+  parentages_by, parentages_gained, seeds_per_tree,
 }
 
 // The pollen that a tree gets from its standing partners. The weights are in millionths, and
@@ -37,40 +37,18 @@ spec fn unmarked(orchard: Orchard, trees: [Int]) -> [Int] {
   trees.filter(id => 0 <= id < orchard.trees.size and not orchard.trees[id].is_marked)
 }
 
-// The seed crop, counted as `seed.crop` counts it. It's a list, since it's often copied.
-pub data Tally { parentages: List<Int>, total: Int }
-
-pub spec fn Tally.is_that_of(self, orchard: Orchard) -> Bool {
-  @total == estimated_share(orchard, 0, :after_removals).bottom
-    and every clone in 0..@parentages.size {
-      @parentages[clone] == estimated_share(orchard, clone, :after_removals).top
-    }
-}
-
-pub fn Tally.share(self, clone: CloneId) -> Share {
-  Share { part: @parentages[clone], whole: @total }
-}
-
-// What felling a tree would add to one clone's parentages, and to the total.
-pub data Change { parentages: Int = 0, total: Int = 0 }
-
-pub fn Tally.share_after(self, clone: CloneId, change: Change) -> Share {
-  Share { part: @parentages[clone] + change.parentages, whole: @total + change.total }
-}
-
 // The felled trees are those that are marked in `orchard`.
-pub type Stand { pub readonly orchard: Orchard, supplies: List<Supply>, pub readonly crop: Tally }
+pub type Stand { pub readonly orchard: Orchard, supplies: List<Supply>, pub readonly crop: Crop }
   claim @supplies.size == @orchard.trees.size
   claim every id, supply in @supplies { supply.is_that_of(@orchard, id) }
-  claim @crop.is_that_of(@orchard)
+  claim @crop.is_that_of(@orchard, :after_removals)
 
 pub fn Stand.new(take orchard: Orchard, clone_count: Size) -> Stand {
   claim result.orchard == old orchard and result.crop.parentages.size == clone_count
 
   supplies = List.filled_by(orchard.trees.size, id => supply_of(orchard, id))
-  crop = seed.crop(orchard, :after_removals)
-  parentages = List.filled_by(clone_count, clone => crop.share(clone).part)
-  Stand { orchard, supplies, crop: Tally { parentages, total: crop.total } }
+  crop = seed.crop(orchard, clone_count, :after_removals)
+  Stand { orchard, supplies, crop }
 }
 
 fn supply_of(orchard: Orchard, id: TreeId) -> Supply {
@@ -155,9 +133,9 @@ pub fn Stand.dependents(self, felled: TreeId, min_partners: Int) -> List<TreeId>
   )
 }
 
-pub fn Stand.crop_without(self, felled: TreeId) -> Tally {
+pub fn Stand.crop_without(self, felled: TreeId) -> Crop {
   require felled < @orchard.trees.size
-  claim result.is_that_of(@orchard.marking(felled))
+  claim result.is_that_of(@orchard.marking(felled), :after_removals)
   claim result.parentages.size == @crop.parentages.size
 
   var crop = @crop
@@ -176,10 +154,10 @@ pub fn Stand.crop_without(self, felled: TreeId) -> Tally {
 
     lost = @orchard.weight(id, felled).units
     proof pollen_is_at_stake(@orchard, felled, id)
-    crop.lose_pollen(@orchard.trees[id].clone, @supplies[id], clone, lost)
+    lose_pollen(edit crop, @orchard.trees[id].clone, @supplies[id], clone, lost)
   }
 
-  crop.lose_tree(clone, @supplies[felled])
+  lose_tree(edit crop, clone, @supplies[felled])
   proof marking_changes_nearby_crops(@orchard, felled, 0)
   prove every parent in 0..crop.parentages.size {
     crop.parentages[parent]
@@ -196,13 +174,13 @@ spec fn Supply.is_in_range(self) -> Bool {
 }
 
 // A tree of the clone `mother` loses some of its supply, which came from the clone `source`.
-fn Tally.lose_pollen(edit self, mother: CloneId, supply: Supply, source: CloneId, lost: Int) {
+fn lose_pollen(edit crop: Crop, mother: CloneId, supply: Supply, source: CloneId, lost: Int) {
   proved require supply.is_in_range() and 0 < lost <= supply.from(source)
-  claim @parentages.size == old @parentages.size
-  claim @total == old @total - if lost == supply.total { 2 * seeds_per_tree } else { 0 }
-  claim every clone in 0..@parentages.size {
-    @parentages[clone]
-      == old @parentages[clone]
+  claim crop.parentages.size == old crop.parentages.size
+  claim crop.total == old crop.total - if lost == supply.total { 2 * seeds_per_tree } else { 0 }
+  claim every clone in 0..crop.parentages.size {
+    crop.parentages[clone]
+      == old crop.parentages[clone]
         + parentages_by(
           clone == mother,
           supply.from(clone) - (if clone == source { lost } else { 0 }),
@@ -211,11 +189,11 @@ fn Tally.lose_pollen(edit self, mother: CloneId, supply: Supply, source: CloneId
         - parentages_by(clone == mother, supply.from(clone), supply.total)
   }
 
-  if lost == supply.total { return @lose_tree(mother, supply) }
+  if lost == supply.total { return lose_tree(edit crop, mother, supply) }
   for father, weight in supply.by_clone {
-    invariant every clone in 0..@parentages.size {
-      @parentages[clone]
-        == old @parentages[clone]
+    invariant every clone in 0..crop.parentages.size {
+      crop.parentages[clone]
+        == old crop.parentages[clone]
           + if _rest.has(clone) {
             0
           } else {
@@ -228,34 +206,35 @@ fn Tally.lose_pollen(edit self, mother: CloneId, supply: Supply, source: CloneId
     }
 
     left = if father == source { weight - lost } else { weight }
-    @parentages[father] += fathered(left, supply.total - lost) - fathered(weight, supply.total)
+    crop.parentages[father] += fathered(left, supply.total - lost) - fathered(weight, supply.total)
   }
 }
 
 // A tree of the clone `mother` stops bearing seed.
-fn Tally.lose_tree(edit self, mother: CloneId, supply: Supply) {
+fn lose_tree(edit crop: Crop, mother: CloneId, supply: Supply) {
   proved require supply.is_in_range() and supply.total >= 0
-  claim @parentages.size == old @parentages.size
-  claim @total == old @total - if supply.total > 0 { 2 * seeds_per_tree } else { 0 }
-  claim every clone in 0..@parentages.size {
-    @parentages[clone]
-      == old @parentages[clone] - parentages_by(clone == mother, supply.from(clone), supply.total)
+  claim crop.parentages.size == old crop.parentages.size
+  claim crop.total == old crop.total - if supply.total > 0 { 2 * seeds_per_tree } else { 0 }
+  claim every clone in 0..crop.parentages.size {
+    crop.parentages[clone]
+      == old crop.parentages[clone]
+        - parentages_by(clone == mother, supply.from(clone), supply.total)
   }
 
   if supply.total == 0 { return }
-  @total -= 2 * seeds_per_tree
-  @parentages[mother] -= seeds_per_tree
+  crop.total -= 2 * seeds_per_tree
+  crop.parentages[mother] -= seeds_per_tree
   for father, weight in supply.by_clone {
-    invariant every clone in 0..@parentages.size {
-      @parentages[clone]
-        == old @parentages[clone] - parentages_by(
+    invariant every clone in 0..crop.parentages.size {
+      crop.parentages[clone]
+        == old crop.parentages[clone] - parentages_by(
           clone == mother,
           if _rest.has(clone) { 0 } else { supply.from(clone) },
           supply.total,
         )
     }
 
-    @parentages[father] -= fathered(weight, supply.total)
+    crop.parentages[father] -= fathered(weight, supply.total)
   }
 }
 
@@ -268,25 +247,25 @@ pub fn Stand.change_without(self, felled: TreeId, clone: CloneId) -> Change {
     (weight, total) = (@supplies[id].from(clone), @supplies[id].total)
     lost = @orchard.weight(id, felled).units
     is_mother = @orchard.trees[id].clone == clone
-    change.count(-1, is_mother, weight, total)
-    change.count(1, is_mother, if is_source { weight - lost } else { weight }, total - lost)
+    count(edit change, -1, is_mother, weight, total)
+    count(edit change, 1, is_mother, if is_source { weight - lost } else { weight }, total - lost)
   }
 
-  change.count(-1, is_source, @supplies[felled].from(clone), @supplies[felled].total)
+  count(edit change, -1, is_source, @supplies[felled].from(clone), @supplies[felled].total)
   change
 }
 
 // Adds or takes away the seeds of a tree that gets `weight` of its `total` pollen from the clone.
-fn Change.count(edit self, sign: Int, is_mother: Bool, weight: Int, total: Int) {
+fn count(edit change: Change, sign: Int, is_mother: Bool, weight: Int, total: Int) {
   if total == 0 { return }
-  @parentages += sign * (fathered(weight, total) + if is_mother { seeds_per_tree } else { 0 })
-  @total += sign * 2 * seeds_per_tree
+  change.parentages += sign * (fathered(weight, total) + if is_mother { seeds_per_tree } else { 0 })
+  change.total += sign * 2 * seeds_per_tree
 }
 
 // `crop` is what `crop_without` gave, which is too much work to repeat.
-pub fn Stand.fell(edit self, felled: TreeId, take crop: Tally) {
+pub fn Stand.fell(edit self, felled: TreeId, take crop: Crop) {
   require felled < @orchard.trees.size, crop.parentages.size == @crop.parentages.size
-  proved require crop.is_that_of(@orchard.marking(felled))
+  proved require crop.is_that_of(@orchard.marking(felled), :after_removals)
   spec before = old @orchard
   claim @orchard == before.marking(felled) and @crop.parentages.size == old @crop.parentages.size
 

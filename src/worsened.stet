@@ -4,8 +4,8 @@ import ./limits { Limits, Percent, exceeds, printed_hundredths, rounded_percent 
 import ./orchard { Orchard, TreeId }
 import ./pedigree { CloneId }
 import ./pollen { partner_count }
-import ./seed { Share, estimated_share }
-import ./stand { Stand, Tally }
+import ./seed { Crop, Share, estimated_share }
+import ./stand { Stand }
 
 // `before` is without the further removals, and `after` is with them.
 pub data FewerPartners { tree: TreeId, before: Int, after: Int }
@@ -28,8 +28,8 @@ pub spec fn Worsened.are_those_of(
 }
 
 // `crop` is the orchard's, and `thinned` is what the further removals leave of it.
-pub fn find(orchard: Orchard, crop: Tally, thinned: Stand, limits: Limits) -> Worsened {
-  proved require crop.is_that_of(orchard)
+pub fn find(orchard: Orchard, crop: Crop, thinned: Stand, limits: Limits) -> Worsened {
+  proved require crop.is_that_of(orchard, :after_removals)
   claim result.are_those_of(orchard, thinned.orchard, crop.parentages.size, limits)
 
   Worsened {
@@ -110,11 +110,11 @@ spec fn are_the_dominant(
 
 fn dominant_parents(
   orchard: Orchard,
-  crop: Tally,
+  crop: Crop,
   thinned: Stand,
   limit: Percent,
 ) -> List<GreaterShare> {
-  proved require crop.is_that_of(orchard)
+  proved require crop.is_that_of(orchard, :after_removals)
   claim are_the_dominant(result, orchard, thinned.orchard, crop.parentages.size, limit)
 
   var found = List<GreaterShare>()
