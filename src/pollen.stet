@@ -90,6 +90,48 @@ pub fn total_weight(by_clone: Map<CloneId, Source>) -> Amount {
   by_clone.values().sum(source => source.weight)
 }
 
+// The weights of a tree's pollen, in millionths. Unlike `sources` it counts no trees, since `plan`
+// keeps one for every tree, and is a tenth slower with the larger entries.
+pub data Pollen { by_clone: Map<CloneId, Int> = Map(), total: Int = 0 }
+
+pub fn Pollen.from(self, clone: CloneId) -> Int { @by_clone.get(clone) else 0 }
+
+pub spec fn Pollen.is_that_of(self, orchard: Orchard, id: Int, stage: Stage) -> Bool {
+  @total == all_pollen(orchard, id, stage)
+    and every clone: CloneId { @from(clone) == pollen_from(orchard, id, clone, stage) }
+}
+
+pub fn received(orchard: Orchard, id: TreeId, stage: Stage) -> Pollen {
+  require id < orchard.trees.size
+  claim result.is_that_of(orchard, id, stage)
+
+  partners = orchard.partners(id, stage)
+  proof search_is_exact(orchard, id, stage, partners)
+  var found = Pollen {}
+  for at, other in partners {
+    invariant found.total == partners[..at].sum(each => millionths(orchard, id, each))
+    invariant every clone: CloneId {
+      found.from(clone) == partners[..at].sum(each => if is_copy(orchard, each, clone) {
+        millionths(orchard, id, each)
+      } else {
+        0
+      })
+    }
+
+    weight = orchard.weight(id, other).units
+    found.by_clone.get_or_insert(orchard.trees[other].clone, 0) += weight
+    found.total += weight
+  }
+
+  found
+}
+
+pub fn Pollen.lose(edit self, clone: CloneId, lost: Int) {
+  @total -= lost
+  left = @from(clone) - lost
+  if left > 0 { @by_clone[clone] = left } else { _ = @by_clone.swap_remove(clone) }
+}
+
 pub spec fn partner_count(orchard: Orchard, id: Int, stage: Stage) -> Int {
   other_clones(orchard, id, orchard.true_partners(id, stage)).size()
 }

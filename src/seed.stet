@@ -8,7 +8,7 @@ import ./fraction { Ratio }
 import ./orchard { Orchard, Stage, TreeId, partners_are_mutual }
 import ./pedigree { CloneId }
 import ./pollen {
-  all_pollen, is_copy, marking_takes_its_pollen, marking_takes_one_partner, pollen_at_stake,
+  Pollen, all_pollen, is_copy, marking_takes_its_pollen, marking_takes_one_partner, pollen_at_stake,
   pollen_from,
 }
 
@@ -22,6 +22,9 @@ pub data Share { part: Int, whole: Int } where 0 <= part <= whole
 // How often each clone is a parent, by its id, and how often all are. So each seed is counted
 // twice, for its mother and for its father. It's a list, since `plan` often copies it.
 pub data Crop { parentages: List<Int>, total: Int }
+
+// What's added to one clone's parentages, and to the total.
+pub data Change { parentages: Int = 0, total: Int = 0 }
 
 // How many of the first `trees` trees bear seed.
 spec fn bearers(orchard: Orchard, stage: Stage, trees: Int) -> Int {
@@ -101,38 +104,10 @@ pub fn crop(orchard: Orchard, clone_count: Size, stage: Stage) -> Crop {
       estimate.parentages[clone] == parentages_of(orchard, clone, stage, id)
     }
 
-    sources = pollen.sources(orchard, id, stage)
-    if sources.is_empty() { continue }
-
-    estimate.total += 2 * seeds_per_tree
-    estimate.parentages[tree.clone] += seeds_per_tree
-    total = pollen.total_weight(sources)
-    for father, source in sources {
-      invariant every clone in 0..clone_count {
-        estimate.parentages[clone]
-          == parentages_of(orchard, clone, stage, id)
-            + if _rest.has(clone) {
-              if clone == tree.clone { seeds_per_tree } else { 0 }
-            } else {
-              parentages_in(orchard, id, clone, stage)
-            }
-      }
-
-      estimate.parentages[father] += fathered(source.weight.units, total.units)
-    }
+    estimate.count_tree(1, tree.clone, pollen.received(orchard, id, stage))
   }
 
   estimate
-}
-
-// How many of a tree's seeds come from a source that has this much of its pollen.
-pub fn fathered(weight: Int, total: Int) -> Int {
-  claim if total > 0 and weight >= 0 { result == seeds_per_tree * weight / total }
-
-  // `plan` may ask billions of times, and plain division is quicker where the product fits.
-  if seeds_per_tree.checked_mul(weight) is some(product) { return product / total }
-  seeds_per_tree.mul_div(weight, total, :down)
-    else panic("a source has no more than all the pollen")
 }
 
 pub fn Crop.share(self, clone: CloneId) -> Share {
@@ -141,9 +116,107 @@ pub fn Crop.share(self, clone: CloneId) -> Share {
   Share { part: @parentages[clone], whole: @total }
 }
 
-// What felling a tree would add to one clone's parentages, and to the total.
-pub data Change { parentages: Int = 0, total: Int = 0 }
-
 pub fn Crop.share_after(self, clone: CloneId, change: Change) -> Share {
   Share { part: @parentages[clone] + change.parentages, whole: @total + change.total }
+}
+
+// How a tree's seeds are divided. This is what they add for a clone that gives it `weight` of its
+// `total` pollen.
+fn divide_seeds(is_mother: Bool, weight: Int, total: Int) -> Change {
+  if total == 0 { return Change {} }
+  mothered = if is_mother { seeds_per_tree } else { 0 }
+  Change { parentages: mothered + fathered(weight, total), total: 2 * seeds_per_tree }
+}
+
+// How many of a tree's seeds come from a source that has this much of its pollen.
+fn fathered(weight: Int, total: Int) -> Int {
+  claim if total > 0 and weight >= 0 { result == seeds_per_tree * weight / total }
+
+  // `plan` may ask billions of times, and plain division is quicker where the product fits.
+  if seeds_per_tree.checked_mul(weight) is some(product) { return product / total }
+  seeds_per_tree.mul_div(weight, total, :down)
+    else panic("a source has no more than all the pollen")
+}
+
+// 1 to add a tree's seeds, or -1 to take them away.
+pub type Sign = Int where it == 1 or it == -1
+
+// Counts the seeds of one tree for one clone.
+pub fn Change.count_tree(edit self, sign: Sign, is_mother: Bool, weight: Int, total: Int) {
+  seeds = divide_seeds(is_mother, weight, total)
+  @parentages += sign * seeds.parentages
+  @total += sign * seeds.total
+}
+
+spec fn is_in_range(pollen: Pollen) -> Bool {
+  pollen.total >= 0 and every clone: CloneId { 0 <= pollen.from(clone) <= pollen.total }
+}
+
+// Counts the seeds of one tree, of the clone `mother`, for all their parents.
+pub fn Crop.count_tree(edit self, sign: Sign, mother: CloneId, pollen: Pollen) {
+  proved require is_in_range(pollen)
+  claim @parentages.size == old @parentages.size
+  claim @total == old @total + if pollen.total > 0 { sign * 2 * seeds_per_tree } else { 0 }
+  claim every clone in 0..@parentages.size {
+    @parentages[clone]
+      == old @parentages[clone]
+        + sign * parentages_by(clone == mother, pollen.from(clone), pollen.total)
+  }
+
+  // The mother needn't be among the fathers, so her half is counted by itself.
+  mothers_half = divide_seeds(is_mother: true, weight: 0, total: pollen.total)
+  @parentages[mother] += sign * mothers_half.parentages
+  @total += sign * mothers_half.total
+  for father, weight in pollen.by_clone {
+    invariant every clone in 0..@parentages.size {
+      @parentages[clone]
+        == old @parentages[clone]
+          + sign * parentages_by(
+            clone == mother,
+            if _rest.has(clone) { 0 } else { pollen.from(clone) },
+            pollen.total,
+          )
+    }
+
+    @parentages[father] += sign * divide_seeds(is_mother: false, weight, pollen.total).parentages
+  }
+}
+
+// A tree of the clone `mother` loses some of its pollen, which came from the clone `source`.
+pub fn Crop.lose_pollen(edit self, mother: CloneId, pollen: Pollen, source: CloneId, lost: Int) {
+  proved require is_in_range(pollen) and 0 < lost <= pollen.from(source)
+  claim @parentages.size == old @parentages.size
+  claim @total == old @total - if lost == pollen.total { 2 * seeds_per_tree } else { 0 }
+  claim every clone in 0..@parentages.size {
+    @parentages[clone]
+      == old @parentages[clone]
+        + parentages_by(
+          clone == mother,
+          pollen.from(clone) - (if clone == source { lost } else { 0 }),
+          pollen.total - lost,
+        )
+        - parentages_by(clone == mother, pollen.from(clone), pollen.total)
+  }
+
+  if lost == pollen.total { return @count_tree(-1, mother, pollen) }
+
+  // It still bears seed, so only the fathers' parts change.
+  for father, weight in pollen.by_clone {
+    invariant every clone in 0..@parentages.size {
+      @parentages[clone]
+        == old @parentages[clone]
+          + if _rest.has(clone) {
+            0
+          } else {
+            parentages_by(
+              false,
+              pollen.from(clone) - (if clone == source { lost } else { 0 }),
+              pollen.total - lost,
+            ) - parentages_by(false, pollen.from(clone), pollen.total)
+          }
+    }
+
+    left = if father == source { weight - lost } else { weight }
+    @parentages[father] += fathered(left, pollen.total - lost) - fathered(weight, pollen.total)
+  }
 }

@@ -5,36 +5,66 @@ part proofs/stand
 import ./orchard { Orchard, TreeId, partners_are_mutual, search_is_exact }
 import ./pedigree { CloneId }
 import ./pollen {
-  all_pollen, is_copy, marking_may_take_a_clone, marking_takes_its_pollen,
-  marking_takes_one_partner, partner_count, pollen_at_stake, pollen_from,
+  Pollen, marking_may_take_a_clone, marking_takes_its_pollen, marking_takes_one_partner,
+  partner_count, pollen_at_stake, pollen_from,
 }
 import ./seed {
-  Change, Crop, bearers_lost, estimated_share, fathered, marking_changes_nearby_crops,
-  parentages_by, parentages_gained, seeds_per_tree,
+  Change, Crop, bearers_lost, estimated_share, marking_changes_nearby_crops, parentages_gained,
+  seeds_per_tree,
 }
 
-// The pollen that a tree gets from its standing partners. The weights are in millionths, and
-// `other_clones` is its number of partners as `check` counts them. `first_partners` keeps those
-// that have been felled since, as taking a tree out of thousands of long lists would be slow.
-data Supply {
-  first_partners: List<TreeId>,
-  by_clone: Map<CloneId, Int>,
-  total: Int,
-  other_clones: Int,
-}
+// What a tree gets from its standing partners. `other_clones` is its number of partners as `check`
+// counts them. `first_partners` keeps those that have been felled since, as taking a tree out of
+// thousands of long lists would be slow.
+data Supply { first_partners: List<TreeId>, pollen: Pollen, other_clones: Int }
 
 spec fn Supply.is_that_of(self, orchard: Orchard, id: Int) -> Bool {
   every other in @first_partners { other < orchard.trees.size }
     and unmarked(orchard, @first_partners) == orchard.true_partners(id, :after_removals)
-    and @total == all_pollen(orchard, id, :after_removals)
+    and @pollen.is_that_of(orchard, id, :after_removals)
     and @other_clones == partner_count(orchard, id, :after_removals)
-    and every clone: CloneId {
-      @from(clone) == pollen_from(orchard, id, clone, :after_removals)
-    }
 }
 
 spec fn unmarked(orchard: Orchard, trees: [Int]) -> [Int] {
   trees.filter(id => 0 <= id < orchard.trees.size and not orchard.trees[id].is_marked)
+}
+
+fn supply_of(orchard: Orchard, id: TreeId) -> Supply {
+  claim result.is_that_of(orchard, id)
+
+  partners = orchard.partners(id, :after_removals)
+  proof search_is_exact(orchard, id, :after_removals, partners)
+  Supply {
+    first_partners: partners,
+    pollen: pollen.received(orchard, id, :after_removals),
+    other_clones: pollen.partner_clones(orchard, id, :after_removals).size,
+  }
+}
+
+// Whether the tree `id`, whose supply this is, would count one partner fewer without `felled`,
+// which is one of its partners.
+fn Supply.would_lose_clone(self, orchard: Orchard, id: TreeId, felled: TreeId) -> Bool {
+  clone = orchard.trees[felled].clone
+  clone != orchard.trees[id].clone and @pollen.from(clone) == orchard.weight(id, felled).units
+}
+
+// The tree `id`, whose supply this is, loses its partner `felled`.
+fn Supply.lose(edit self, orchard: Orchard, id: TreeId, felled: TreeId) {
+  require felled < orchard.trees.size, id < orchard.trees.size
+  proved require @is_that_of(orchard, id) and orchard.are_partners(felled, id, :after_removals)
+  claim @is_that_of(orchard.marking(felled), id)
+
+  if @would_lose_clone(orchard, id, felled) { @other_clones -= 1 }
+  @pollen.lose(orchard.trees[felled].clone, orchard.weight(id, felled).units)
+
+  proof pollen_is_at_stake(orchard, felled, id)
+  proof marking_drops_one(orchard, felled, id, @first_partners)
+  proof marking_may_take_a_clone(orchard, felled, id)
+  prove every each: CloneId {
+    @pollen.from(each) == pollen_from(orchard.marking(felled), id, each, :after_removals)
+  } by {
+    marking_takes_its_pollen(orchard, felled, id, each)
+  }
 }
 
 // The felled trees are those that are marked in `orchard`.
@@ -51,32 +81,6 @@ pub fn Stand.new(take orchard: Orchard, clone_count: Size) -> Stand {
   Stand { orchard, supplies, crop }
 }
 
-fn supply_of(orchard: Orchard, id: TreeId) -> Supply {
-  claim result.is_that_of(orchard, id)
-
-  sources = pollen.sources(orchard, id, :after_removals)
-  var by_clone = Map<CloneId, Int>()
-  for clone, source in sources {
-    invariant every each: CloneId {
-      (by_clone.get(each) else 0)
-        == if _rest.has(each) { 0 } else { sources.get(each)?.weight.units else 0 }
-    }
-
-    by_clone[clone] = source.weight.units
-  }
-
-  partners = orchard.partners(id, :after_removals)
-  proof search_is_exact(orchard, id, :after_removals, partners)
-  Supply {
-    first_partners: partners,
-    by_clone,
-    total: pollen.total_weight(sources).units,
-    other_clones: pollen.partner_clones(orchard, id, :after_removals).size,
-  }
-}
-
-fn Supply.from(self, clone: CloneId) -> Int { @by_clone.get(clone) else 0 }
-
 pub fn Stand.partners(self, id: TreeId) -> List<TreeId> {
   claim result == @orchard.true_partners(id, :after_removals)
 
@@ -84,20 +88,15 @@ pub fn Stand.partners(self, id: TreeId) -> List<TreeId> {
 }
 
 // The clones of the tree's partners.
-pub fn Stand.source_clones(self, id: TreeId) -> List<CloneId> { @supplies[id].by_clone.keys() }
+pub fn Stand.source_clones(self, id: TreeId) -> List<CloneId> {
+  @supplies[id].pollen.by_clone.keys()
+}
 
 // The tree's number of partners, as `check` counts them.
 pub fn Stand.other_clones(self, id: TreeId) -> Int {
   claim result == partner_count(@orchard, id, :after_removals)
 
   @supplies[id].other_clones
-}
-
-// Whether the tree `id`, whose supply this is, would count one partner fewer without `felled`,
-// which is one of its partners.
-fn Supply.would_lose_clone(self, orchard: Orchard, id: TreeId, felled: TreeId) -> Bool {
-  clone = orchard.trees[felled].clone
-  clone != orchard.trees[id].clone and @from(clone) == orchard.weight(id, felled).units
 }
 
 // Without `felled`, the tree `id` would have fewer partners, and fewer than `min_partners`.
@@ -154,10 +153,10 @@ pub fn Stand.crop_without(self, felled: TreeId) -> Crop {
 
     lost = @orchard.weight(id, felled).units
     proof pollen_is_at_stake(@orchard, felled, id)
-    lose_pollen(edit crop, @orchard.trees[id].clone, @supplies[id], clone, lost)
+    crop.lose_pollen(@orchard.trees[id].clone, @supplies[id].pollen, clone, lost)
   }
 
-  lose_tree(edit crop, clone, @supplies[felled])
+  crop.count_tree(-1, clone, @supplies[felled].pollen)
   proof marking_changes_nearby_crops(@orchard, felled, 0)
   prove every parent in 0..crop.parentages.size {
     crop.parentages[parent]
@@ -169,97 +168,22 @@ pub fn Stand.crop_without(self, felled: TreeId) -> Crop {
   crop
 }
 
-spec fn Supply.is_in_range(self) -> Bool {
-  every clone: CloneId { 0 <= @from(clone) <= @total }
-}
-
-// A tree of the clone `mother` loses some of its supply, which came from the clone `source`.
-fn lose_pollen(edit crop: Crop, mother: CloneId, supply: Supply, source: CloneId, lost: Int) {
-  proved require supply.is_in_range() and 0 < lost <= supply.from(source)
-  claim crop.parentages.size == old crop.parentages.size
-  claim crop.total == old crop.total - if lost == supply.total { 2 * seeds_per_tree } else { 0 }
-  claim every clone in 0..crop.parentages.size {
-    crop.parentages[clone]
-      == old crop.parentages[clone]
-        + parentages_by(
-          clone == mother,
-          supply.from(clone) - (if clone == source { lost } else { 0 }),
-          supply.total - lost,
-        )
-        - parentages_by(clone == mother, supply.from(clone), supply.total)
-  }
-
-  if lost == supply.total { return lose_tree(edit crop, mother, supply) }
-  for father, weight in supply.by_clone {
-    invariant every clone in 0..crop.parentages.size {
-      crop.parentages[clone]
-        == old crop.parentages[clone]
-          + if _rest.has(clone) {
-            0
-          } else {
-            parentages_by(
-              false,
-              supply.from(clone) - (if clone == source { lost } else { 0 }),
-              supply.total - lost,
-            ) - parentages_by(false, supply.from(clone), supply.total)
-          }
-    }
-
-    left = if father == source { weight - lost } else { weight }
-    crop.parentages[father] += fathered(left, supply.total - lost) - fathered(weight, supply.total)
-  }
-}
-
-// A tree of the clone `mother` stops bearing seed.
-fn lose_tree(edit crop: Crop, mother: CloneId, supply: Supply) {
-  proved require supply.is_in_range() and supply.total >= 0
-  claim crop.parentages.size == old crop.parentages.size
-  claim crop.total == old crop.total - if supply.total > 0 { 2 * seeds_per_tree } else { 0 }
-  claim every clone in 0..crop.parentages.size {
-    crop.parentages[clone]
-      == old crop.parentages[clone]
-        - parentages_by(clone == mother, supply.from(clone), supply.total)
-  }
-
-  if supply.total == 0 { return }
-  crop.total -= 2 * seeds_per_tree
-  crop.parentages[mother] -= seeds_per_tree
-  for father, weight in supply.by_clone {
-    invariant every clone in 0..crop.parentages.size {
-      crop.parentages[clone]
-        == old crop.parentages[clone] - parentages_by(
-          clone == mother,
-          if _rest.has(clone) { 0 } else { supply.from(clone) },
-          supply.total,
-        )
-    }
-
-    crop.parentages[father] -= fathered(weight, supply.total)
-  }
-}
-
 // What `crop_without` would do to one clone, for much less work. It only depends on the pollen of
 // this tree and its partners.
 pub fn Stand.change_without(self, felled: TreeId, clone: CloneId) -> Change {
   is_source = @orchard.trees[felled].clone == clone
   var change = Change {}
   for id in @partners(felled) {
-    (weight, total) = (@supplies[id].from(clone), @supplies[id].total)
+    (weight, total) = (@supplies[id].pollen.from(clone), @supplies[id].pollen.total)
     lost = @orchard.weight(id, felled).units
     is_mother = @orchard.trees[id].clone == clone
-    count(edit change, -1, is_mother, weight, total)
-    count(edit change, 1, is_mother, if is_source { weight - lost } else { weight }, total - lost)
+    change.count_tree(-1, is_mother, weight, total)
+    change.count_tree(1, is_mother, if is_source { weight - lost } else { weight }, total - lost)
   }
 
-  count(edit change, -1, is_source, @supplies[felled].from(clone), @supplies[felled].total)
+  own = @supplies[felled].pollen
+  change.count_tree(-1, is_source, own.from(clone), own.total)
   change
-}
-
-// Adds or takes away the seeds of a tree that gets `weight` of its `total` pollen from the clone.
-fn count(edit change: Change, sign: Int, is_mother: Bool, weight: Int, total: Int) {
-  if total == 0 { return }
-  change.parentages += sign * (fathered(weight, total) + if is_mother { seeds_per_tree } else { 0 })
-  change.total += sign * 2 * seeds_per_tree
 }
 
 // `crop` is what `crop_without` gave, which is too much work to repeat.
@@ -291,28 +215,6 @@ pub fn Stand.fell(edit self, felled: TreeId, take crop: Crop) {
   }
 
   proof marking_takes_one_partner(before, felled, felled)
-  @supplies[felled] = Supply { first_partners: [], by_clone: Map(), total: 0, other_clones: 0 }
+  @supplies[felled] = Supply { first_partners: [], pollen: Pollen {}, other_clones: 0 }
   @orchard = @orchard.marking(felled)
-}
-
-// The tree `id`, whose supply this is, loses its partner `felled`.
-fn Supply.lose(edit self, orchard: Orchard, id: TreeId, felled: TreeId) {
-  require felled < orchard.trees.size, id < orchard.trees.size
-  proved require @is_that_of(orchard, id) and orchard.are_partners(felled, id, :after_removals)
-  claim @is_that_of(orchard.marking(felled), id)
-
-  if @would_lose_clone(orchard, id, felled) { @other_clones -= 1 }
-  (clone, lost) = (orchard.trees[felled].clone, orchard.weight(id, felled).units)
-  @total -= lost
-  left = @from(clone) - lost
-  if left > 0 { @by_clone[clone] = left } else { _ = @by_clone.swap_remove(clone) }
-
-  proof pollen_is_at_stake(orchard, felled, id)
-  proof marking_drops_one(orchard, felled, id, @first_partners)
-  proof marking_may_take_a_clone(orchard, felled, id)
-  prove every each: CloneId {
-    @from(each) == pollen_from(orchard.marking(felled), id, each, :after_removals)
-  } by {
-    marking_takes_its_pollen(orchard, felled, id, each)
-  }
 }

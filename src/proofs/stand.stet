@@ -41,7 +41,7 @@ proof fn others_are_untouched(orchard: Orchard, felled: TreeId, id: TreeId, supp
   marking_may_take_a_clone(orchard, felled, id)
   marking_takes_its_pollen(orchard, felled, id, 0)
   prove every clone: CloneId {
-    supply.from(clone) == pollen_from(orchard.marking(felled), id, clone, :after_removals)
+    supply.pollen.from(clone) == pollen_from(orchard.marking(felled), id, clone, :after_removals)
   } by {
     marking_takes_its_pollen(orchard, felled, id, clone)
   }
