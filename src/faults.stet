@@ -135,7 +135,7 @@ pub fn count_in(stand: Stand, edit kinships: Kinships, limits: Limits) -> Int {
     invariant isolated == range_list(0, id)
       .count(each => is_isolated(orchard, limits.min_partners, each, :after_removals))
 
-    if tree.is_standing(:after_removals) and stand.other_clones(id) < limits.min_partners {
+    if tree.is_standing(:after_removals) and stand.partner_count(id) < limits.min_partners {
       isolated += 1
     }
   }

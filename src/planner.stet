@@ -120,7 +120,7 @@ pub fn Planner.has_too_few_copies(self, id: TreeId) -> Bool {
 
 // Whether a tree that depends on this one is a reason to keep it.
 fn Planner.is_held_by(self, id: TreeId, dependent: TreeId) -> Bool {
-  @kinds[id].spares_isolated or @stand.other_clones(dependent) >= @limits.min_partners
+  @kinds[id].spares_isolated or @stand.partner_count(dependent) >= @limits.min_partners
 }
 
 // The tree is culled, and the clone was dominant at first.

@@ -13,16 +13,15 @@ import ./seed {
   seeds_per_tree,
 }
 
-// What a tree gets from its standing partners. `other_clones` is its number of partners as `check`
-// counts them. `first_partners` keeps those that have been felled since, as taking a tree out of
-// thousands of long lists would be slow.
-data Supply { first_partners: List<TreeId>, pollen: Pollen, other_clones: Int }
+// What a tree gets from its standing partners. `first_partners` keeps those that have been felled
+// since, as taking a tree out of thousands of long lists would be slow.
+data Supply { first_partners: List<TreeId>, pollen: Pollen, partner_count: Int }
 
 spec fn Supply.is_that_of(self, orchard: Orchard, id: Int) -> Bool {
   every other in @first_partners { other < orchard.trees.size }
     and unmarked(orchard, @first_partners) == orchard.true_partners(id, :after_removals)
     and @pollen.is_that_of(orchard, id, :after_removals)
-    and @other_clones == partner_count(orchard, id, :after_removals)
+    and @partner_count == partner_count(orchard, id, :after_removals)
 }
 
 spec fn unmarked(orchard: Orchard, trees: [Int]) -> [Int] {
@@ -37,7 +36,7 @@ fn supply_of(orchard: Orchard, id: TreeId) -> Supply {
   Supply {
     first_partners: partners,
     pollen: pollen.received(orchard, id, :after_removals),
-    other_clones: pollen.partner_clones(orchard, id, :after_removals).size,
+    partner_count: pollen.partner_clones(orchard, id, :after_removals).size,
   }
 }
 
@@ -54,7 +53,7 @@ fn Supply.lose(edit self, orchard: Orchard, id: TreeId, felled: TreeId) {
   proved require @is_that_of(orchard, id) and orchard.are_partners(felled, id, :after_removals)
   claim @is_that_of(orchard.marking(felled), id)
 
-  if @would_lose_clone(orchard, id, felled) { @other_clones -= 1 }
+  if @would_lose_clone(orchard, id, felled) { @partner_count -= 1 }
   @pollen.lose(orchard.trees[felled].clone, orchard.weight(id, felled).units)
 
   proof pollen_is_at_stake(orchard, felled, id)
@@ -93,10 +92,10 @@ pub fn Stand.source_clones(self, id: TreeId) -> List<CloneId> {
 }
 
 // The tree's number of partners, as `check` counts them.
-pub fn Stand.other_clones(self, id: TreeId) -> Int {
+pub fn Stand.partner_count(self, id: TreeId) -> Int {
   claim result == partner_count(@orchard, id, :after_removals)
 
-  @supplies[id].other_clones
+  @supplies[id].partner_count
 }
 
 // Without `felled`, the tree `id` would have fewer partners, and fewer than `min_partners`.
@@ -118,7 +117,7 @@ pub fn Stand.dependents(self, felled: TreeId, min_partners: Int) -> List<TreeId>
   prove every id in 0..@orchard.trees.size {
     depends_on(@orchard, id, felled, min_partners)
       == (partners.has(id)
-        and @supplies[id].other_clones <= min_partners
+        and @supplies[id].partner_count <= min_partners
         and @supplies[id].would_lose_clone(@orchard, id, felled))
   } by {
     if id != felled { marking_may_take_a_clone(@orchard, felled, id) }
@@ -127,7 +126,7 @@ pub fn Stand.dependents(self, felled: TreeId, min_partners: Int) -> List<TreeId>
   }
 
   partners.filter(
-    id => @supplies[id].other_clones <= min_partners
+    id => @supplies[id].partner_count <= min_partners
       and @supplies[id].would_lose_clone(@orchard, id, felled)
   )
 }
@@ -215,6 +214,6 @@ pub fn Stand.fell(edit self, felled: TreeId, take crop: Crop) {
   }
 
   proof marking_takes_one_partner(before, felled, felled)
-  @supplies[felled] = Supply { first_partners: [], pollen: Pollen {}, other_clones: 0 }
+  @supplies[felled] = Supply { first_partners: [], pollen: Pollen {}, partner_count: 0 }
   @orchard = @orchard.marking(felled)
 }

@@ -23,18 +23,18 @@ pub spec fn Worsened.are_those_of(
   clone_count: Int,
   limits: Limits,
 ) -> Bool {
-  are_the_isolated(@isolated, orchard, thinned, limits.min_partners)
-    and are_the_dominant(@dominant, orchard, thinned, clone_count, limits.max_share)
+  are_the_more_isolated(@isolated, orchard, thinned, limits.min_partners)
+    and are_the_more_dominant(@dominant, orchard, thinned, clone_count, limits.max_share)
 }
 
-// `crop` is the orchard's, and `thinned` is what the further removals leave of it.
-pub fn find(orchard: Orchard, crop: Crop, thinned: Stand, limits: Limits) -> Worsened {
+// `crop` is the orchard's, and `stand` is what the further removals leave of it.
+pub fn find(orchard: Orchard, crop: Crop, stand: Stand, limits: Limits) -> Worsened {
   proved require crop.is_that_of(orchard, :after_removals)
-  claim result.are_those_of(orchard, thinned.orchard, crop.parentages.size, limits)
+  claim result.are_those_of(orchard, stand.orchard, crop.parentages.size, limits)
 
   Worsened {
-    isolated: isolated_trees(orchard, thinned, limits.min_partners),
-    dominant: dominant_parents(orchard, crop, thinned, limits.max_share),
+    isolated: more_isolated_trees(orchard, stand, limits.min_partners),
+    dominant: more_dominant_parents(orchard, crop, stand, limits.max_share),
   }
 }
 
@@ -44,7 +44,7 @@ spec fn is_more_isolated(orchard: Orchard, thinned: Orchard, id: Int, min_partne
     and partner_count(thinned, id, :after_removals) < partner_count(orchard, id, :after_removals)
 }
 
-spec fn are_the_isolated(
+spec fn are_the_more_isolated(
   found: [FewerPartners],
   orchard: Orchard,
   thinned: Orchard,
@@ -63,14 +63,14 @@ spec fn are_the_isolated(
     }
 }
 
-fn isolated_trees(orchard: Orchard, thinned: Stand, min_partners: Int) -> List<FewerPartners> {
-  claim are_the_isolated(result, orchard, thinned.orchard, min_partners)
+fn more_isolated_trees(orchard: Orchard, stand: Stand, min_partners: Int) -> List<FewerPartners> {
+  claim are_the_more_isolated(result, orchard, stand.orchard, min_partners)
 
   var found = List<FewerPartners>()
   for id, tree in orchard.trees {
     if not tree.is_standing(:after_removals) { continue }
-    if not thinned.orchard.trees[id].is_standing(:after_removals) { continue }
-    after = thinned.other_clones(id)
+    if not stand.orchard.trees[id].is_standing(:after_removals) { continue }
+    after = stand.partner_count(id)
     if after >= min_partners { continue }
     before = pollen.partner_clones(orchard, id, :after_removals).size
     if after < before < min_partners { found.push(FewerPartners { tree: id, before, after }) }
@@ -87,7 +87,7 @@ spec fn is_more_dominant(orchard: Orchard, thinned: Orchard, clone: Int, limit: 
       > printed_hundredths(estimated_share(orchard, clone, :after_removals))
 }
 
-spec fn are_the_dominant(
+spec fn are_the_more_dominant(
   found: [GreaterShare],
   orchard: Orchard,
   thinned: Orchard,
@@ -108,18 +108,18 @@ spec fn are_the_dominant(
     }
 }
 
-fn dominant_parents(
+fn more_dominant_parents(
   orchard: Orchard,
   crop: Crop,
-  thinned: Stand,
+  stand: Stand,
   limit: Percent,
 ) -> List<GreaterShare> {
   proved require crop.is_that_of(orchard, :after_removals)
-  claim are_the_dominant(result, orchard, thinned.orchard, crop.parentages.size, limit)
+  claim are_the_more_dominant(result, orchard, stand.orchard, crop.parentages.size, limit)
 
   var found = List<GreaterShare>()
   for clone in 0..crop.parentages.size {
-    (before, after) = (crop.share(clone), thinned.crop.share(clone))
+    (before, after) = (crop.share(clone), stand.crop.share(clone))
     if exceeds(before, limit)
         and exceeds(after, limit)
         and rounded_percent(after) > rounded_percent(before) {
