@@ -8,7 +8,6 @@ import ./orchard { Orchard, Stage, TreeId, search_is_exact }
 import ./pedigree { CloneId, Pedigree }
 import ./pollen
 import ./seed { Share, estimate_is_close, estimated_share, exact_share }
-import ./stand { Stand }
 
 pub type Effect = created | remains | cleared
 
@@ -122,45 +121,13 @@ pub fn find(orchard: Orchard, edit kinships: Kinships, limits: Limits) -> Faults
   }
 }
 
-// Counts the faults that `find` would list after the removals. That would search for every tree's
-// partners four more times, to work out what a stand knows already.
-pub fn count_in(stand: Stand, edit kinships: Kinships, limits: Limits) -> Int {
-  require stand.crop.parentages.size == kinships.pedigree.clones.size
-  claim identical(kinships.pedigree, (old kinships).pedigree)
-  claim result == true_count(stand.orchard, kinships.pedigree, limits, :after_removals)
-
-  orchard = stand.orchard
-  var isolated = 0, dominant = 0
-  for id, tree in orchard.trees {
-    invariant isolated == range_list(0, id)
-      .count(each => is_isolated(orchard, limits.min_partners, each, :after_removals))
-
-    if tree.is_standing(:after_removals) and stand.partner_count(id) < limits.min_partners {
-      isolated += 1
-    }
-  }
-
-  for clone in 0..stand.crop.parentages.size {
-    invariant dominant == range_list(0, clone)
-      .count(each => is_dominant(orchard, limits.max_share, each, :after_removals))
-
-    if exceeds(stand.crop.share(clone), limits.max_share) { dominant += 1 }
-  }
-
-  pairs = close_relatives(orchard, edit kinships, limits.close)
-  pairs.count(pair => pair.effect is not :cleared) + isolated + dominant
-}
-
-pub fn Faults.count(self, effect: Effect) -> Int {
-  @relatives.count(pair => pair.effect == effect)
-    + @isolated.count(tree => tree.effect == effect)
-    + @dominant.count(parent => parent.effect == effect)
-}
-
 pub fn Faults.count_at(self, stage: Stage) -> Int {
   claim result == @listed_at(stage)
 
-  @count(:remains) + @count(if stage is :now { :cleared } else { :created })
+  absent: Effect = if stage is :now { :created } else { :cleared }
+  @relatives.count(pair => pair.effect != absent)
+    + @isolated.count(tree => tree.effect != absent)
+    + @dominant.count(parent => parent.effect != absent)
 }
 
 // Two pollen partners that are too closely related. `first` is less than `second`.
@@ -239,7 +206,7 @@ spec fn are_the_relatives(
     }
 }
 
-fn close_relatives(
+pub fn close_relatives(
   orchard: Orchard,
   edit kinships: Kinships,
   limit: KinshipLimit,

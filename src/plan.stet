@@ -1,10 +1,10 @@
 // Proposes which trees to fell, one at a time, to cull poor clones and part the close relatives.
 // The rules for each turn are in planner.stet, and the ways to apply them quickly in
 // shortcuts.stet.
-import ./faults { adds_no_fault, true_count }
+import ./faults { adds_no_fault, is_dominant, is_isolated, true_count }
 import ./inbreeding
 import ./kinship { Kinships }
-import ./limits { Count, Limits }
+import ./limits { Count, Limits, exceeds }
 import ./orchard { Orchard, TreeId }
 import ./pedigree { CloneId }
 import ./planner { Barred, Planner, is_left }
@@ -121,7 +121,36 @@ fn outcome(stand: Stand, edit kinships: Kinships, limits: Limits) -> Outcome {
   claim result.faults == true_count(stand.orchard, kinships.pedigree, limits, :after_removals)
 
   Outcome {
-    faults: faults.count_in(stand, edit kinships, limits),
+    faults: faults_left(stand, edit kinships, limits),
     inbreeding: inbreeding.of_seed(stand.orchard, edit kinships),
   }
+}
+
+// Counts the faults that `faults.find` would list after the removals. That would search for every
+// tree's partners four more times, to work out what a stand knows already.
+fn faults_left(stand: Stand, edit kinships: Kinships, limits: Limits) -> Int {
+  require stand.crop.parentages.size == kinships.pedigree.clones.size
+  claim identical(kinships.pedigree, (old kinships).pedigree)
+  claim result == true_count(stand.orchard, kinships.pedigree, limits, :after_removals)
+
+  orchard = stand.orchard
+  var isolated = 0, dominant = 0
+  for id, tree in orchard.trees {
+    invariant isolated == range_list(0, id)
+      .count(each => is_isolated(orchard, limits.min_partners, each, :after_removals))
+
+    if tree.is_standing(:after_removals) and stand.partner_count(id) < limits.min_partners {
+      isolated += 1
+    }
+  }
+
+  for clone in 0..stand.crop.parentages.size {
+    invariant dominant == range_list(0, clone)
+      .count(each => is_dominant(orchard, limits.max_share, each, :after_removals))
+
+    if exceeds(stand.crop.share(clone), limits.max_share) { dominant += 1 }
+  }
+
+  pairs = faults.close_relatives(orchard, edit kinships, limits.close)
+  pairs.count(pair => pair.effect is not :cleared) + isolated + dominant
 }
