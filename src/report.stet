@@ -6,14 +6,14 @@ import ./kinship { Kinships }
 import ./limits { Limits, rounded_percent }
 import ./orchard { Orchard, TreeId }
 import ./pedigree { Pedigree }
-import ./plan { Plan }
+import ./plan { Plan, Removal }
 import ./planner { Bar, Barred }
 import ./pollen
 import ./seed { Share }
 import ./weighting
 import ./worsened { Worsened }
 
-fn percent(part: Int, whole: Int) -> Text { "{rounded_percent(Share { part, whole })}%" }
+fn percent(share: Share) -> Text { "{rounded_percent(share)}%" }
 
 fn label(orchard: Orchard, pedigree: Pedigree, id: TreeId) -> Text {
   tree = orchard.trees[id]
@@ -25,6 +25,12 @@ fn section(title: Str, rows: [List<Text>], alignments: [Align]) -> Text {
   var text = "{title}\n"
   for line in unicode.format_table(rows, alignments).lines() { text.add("  {line}\n") }
   text
+}
+
+// Returns a blank line and a section whose title counts its rows, or nothing if there are none.
+fn counted_list(title: Str, rows: [List<Text>]) -> Text {
+  if rows.is_empty() { return "" }
+  "\n{section("{title} ({rows.size.with_commas()}):", rows, [])}"
 }
 
 // Lists the clones that pollinate a tree, with the largest share first.
@@ -43,12 +49,13 @@ pub fn sources(orchard: Orchard, edit kinships: Kinships, id: TreeId) -> Text {
   for entry in largest_first {
     kinship = kinships.between(tree.clone, entry.key)
     weight_after = after.get(entry.key)?.weight else 0
+    share_after = Share { part: weight_after.units, whole: total_after.units }
     rows.push([
       kinships.pedigree.clones[entry.key].name,
       "{entry.value.trees}",
       "{kinship}",
-      percent(entry.value.weight.units, total_now.units),
-      if tree.is_marked { "removed" } else { percent(weight_after.units, total_after.units) },
+      percent(Share { part: entry.value.weight.units, whole: total_now.units }),
+      if tree.is_marked { "removed" } else { percent(share_after) },
     ])
   }
 
@@ -80,9 +87,7 @@ pub fn check(orchard: Orchard, pedigree: Pedigree, limits: Limits, faults: Fault
     rows = relatives_rows(orchard, pedigree, faults.relatives, effect)
       + isolated_rows(orchard, pedigree, faults.isolated, effect)
       + dominant_rows(pedigree, faults.dominant, effect)
-    if rows.is_empty() { continue }
-    title = if marked > 0 { heading(effect) } else { "Faults" }
-    text.add("\n{section("{title} ({rows.size.with_commas()}):", rows, [])}")
+    text.add(counted_list(if marked > 0 { heading(effect) } else { "Faults" }, rows))
   }
 
   text.add("\n{faults.count_at(:now).with_noun("fault", "faults")}")
@@ -157,8 +162,7 @@ fn dominant_rows(pedigree: Pedigree, parents: [Dominant], effect: Effect) -> Lis
 }
 
 fn dominance(fault: Dominant) -> Text {
-  now = percent(fault.share_now.part, fault.share_now.whole)
-  after = percent(fault.share_after.part, fault.share_after.whole)
+  (now, after) = (percent(fault.share_now), percent(fault.share_after))
   if now == after and fault.effect is :remains {
     "{now} of the seed"
   } else {
@@ -167,38 +171,32 @@ fn dominance(fault: Dominant) -> Text {
 }
 
 pub fn proposal(orchard: Orchard, pedigree: Pedigree, limits: Limits, plan: Plan) -> Text {
-  var text = "{preamble(orchard, limits)}\n"
-  if plan.removals.is_empty() {
-    text.add("No further removals.\n")
-  } else {
-    rows: List<List<Text>> = plan.removals.map(removal => [
-      label(orchard, pedigree, removal.tree),
-      "clears {removal.pairs.with_noun("pair", "pairs")}",
-    ])
-    text.add(section("Further removals ({rows.size.with_commas()}):", rows, []))
-  }
-
-  text.add(barred_section("Culled trees that must stay", orchard, pedigree, plan.culled_that_stay))
-  text.add(
-    barred_section("Close relatives that must stay", orchard, pedigree, plan.relatives_that_stay)
-  )
-  text.add(worsened_section(orchard, pedigree, plan.worsened))
+  var text = preamble(orchard, limits)
+  if plan.removals.is_empty() { text.add("\nNo further removals.\n") }
+  text.add(counted_list("Further removals", removal_rows(orchard, pedigree, plan.removals)))
+  culled = barred_rows(orchard, pedigree, plan.culled_that_stay)
+  text.add(counted_list("Culled trees that must stay", culled))
+  relatives = barred_rows(orchard, pedigree, plan.relatives_that_stay)
+  text.add(counted_list("Close relatives that must stay", relatives))
+  worse = worsened_rows(orchard, pedigree, plan.worsened)
+  text.add(counted_list("Faults that the further removals would worsen", worse))
 
   (before, after) = (plan.before, plan.after)
-  text.add("\nInbreeding of the seed: {percent(before.inbreeding.part, before.inbreeding.whole)} ")
-  text.add("without further removals, ")
-  text.add("{percent(after.inbreeding.part, after.inbreeding.whole)} with them.\n")
+  text.add("\nInbreeding of the seed: {percent(before.inbreeding)} without further removals, ")
+  text.add("{percent(after.inbreeding)} with them.\n")
   text.add("{before.faults.with_noun("fault", "faults")} without further removals, ")
   text + "and {after.faults.with_commas()} with them.\n"
 }
 
-fn barred_section(title: Str, orchard: Orchard, pedigree: Pedigree, trees: [Barred]) -> Text {
-  if trees.is_empty() { return "" }
-  rows: List<List<Text>> = trees.map(barred => [
-    label(orchard, pedigree, barred.tree),
-    reason(orchard, pedigree, barred.bar),
+fn removal_rows(orchard: Orchard, pedigree: Pedigree, removals: [Removal]) -> List<List<Text>> {
+  removals.map(removal => [
+    label(orchard, pedigree, removal.tree),
+    "clears {removal.pairs.with_noun("pair", "pairs")}",
   ])
-  "\n{section("{title} ({rows.size.with_commas()}):", rows, [])}"
+}
+
+fn barred_rows(orchard: Orchard, pedigree: Pedigree, trees: [Barred]) -> List<List<Text>> {
+  trees.map(kept => [label(orchard, pedigree, kept.tree), reason(orchard, pedigree, kept.bar)])
 }
 
 fn reason(orchard: Orchard, pedigree: Pedigree, bar: Bar) -> Text {
@@ -209,7 +207,7 @@ fn reason(orchard: Orchard, pedigree: Pedigree, bar: Bar) -> Text {
   }
 }
 
-fn worsened_section(orchard: Orchard, pedigree: Pedigree, worse: Worsened) -> Text {
+fn worsened_rows(orchard: Orchard, pedigree: Pedigree, worse: Worsened) -> List<List<Text>> {
   var rows = List<List<Text>>()
   for fault in worse.isolated.sorted_by(fault => orchard.trees[fault.tree].line) {
     figures = "{partners(fault.before)} without them, {fault.after.with_commas()} with them"
@@ -217,12 +215,9 @@ fn worsened_section(orchard: Orchard, pedigree: Pedigree, worse: Worsened) -> Te
   }
 
   for fault in worse.dominant.sorted_by(fault => pedigree.clones[fault.clone].name[..]) {
-    (before, after) = (rounded_percent(fault.before), rounded_percent(fault.after))
-    figures = "{before}% of the seed without them, {after}% with them"
+    figures = "{percent(fault.before)} of the seed without them, {percent(fault.after)} with them"
     rows.push(["dominant", pedigree.clones[fault.clone].name, figures])
   }
 
-  if rows.is_empty() { return "" }
-  title = "Faults that the further removals would worsen ({rows.size.with_commas()}):"
-  "\n{section(title, rows, [])}"
+  rows
 }
