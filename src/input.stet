@@ -2,7 +2,6 @@
 import graph
 import time { Date }
 import ./flowering { Period }
-import ./names { appearance }
 import ./orchard { Life, Tree }
 import ./pedigree { Clone, CloneId, Pedigree }
 import ./sheet { Mistake, Row }
@@ -41,7 +40,7 @@ pub fn read_pedigree(text: Str) -> Pedigree {
   for at in parents_first(rows) {
     row = rows[at]
     name = row.required("clone")
-    if mistaken_clone(name, pedigree) is some(message) { fail row.mistake(message) }
+    if look_alike("clone", name, pedigree) is some(message) { fail row.mistake(message) }
     _ = pedigree.add(Clone {
       name,
       line: row.line,
@@ -53,14 +52,21 @@ pub fn read_pedigree(text: Str) -> Pedigree {
   pedigree
 }
 
-// For a name that isn't in the pedigree, says which clone it looks like, if any.
-pub fn mistaken_clone(name: Str, pedigree: Pedigree) -> Text? {
-  twin = pedigree.clones[try pedigree.find_alike(name)]
-  "clone {likeness(name, twin.name, twin.line)}"
+// Returns the clone that has just this name, or else fails with the mistake that `unknown` gives.
+// If the name looks like a clone's, the message says that instead.
+pub fn look_up_clone(pedigree: Pedigree, name: Str, unknown: fn() -> Mistake) -> CloneId {
+  pedigree.find(name) else {
+    mistake = unknown()
+    fail Mistake { ..mistake, message: look_alike("clone", name, pedigree) else mistake.message }
+  }
 }
 
-fn likeness(name: Str, twin: Str, line: Int) -> Text {
-  "\"{name}\" looks like \"{twin}\" on line {line} of {pedigree_file}, but is spelled differently"
+// For a name that isn't in the pedigree, says which clone it looks like, if any. `role` is what the
+// name was given as, such as "mother".
+fn look_alike(role: Str, name: Str, pedigree: Pedigree) -> Text? {
+  twin = pedigree.clones[try pedigree.find_alike(name)]
+  place = "line {twin.line} of {pedigree_file}"
+  "{role} \"{name}\" looks like \"{twin.name}\" on {place}, but is spelled differently"
 }
 
 fn added_parent(pedigree: Pedigree, name: Str) -> CloneId {
@@ -75,7 +81,7 @@ fn parents_first(rows: [Row]) -> List<Int> {
   for at, row in rows {
     for column in ["mother", "father"] {
       name = row.optional(column) else continue
-      parent = positions.get(name) else fail row.mistake("{column} {missing_parent(name, rows)}")
+      parent = positions.get(name) else fail row.mistake(missing_parent(column, name, rows))
       descents.push((at, parent))
     }
   }
@@ -91,14 +97,21 @@ fn parents_first(rows: [Row]) -> List<Int> {
 }
 
 // Adding a row is bad advice if the parent has one under another spelling.
-fn missing_parent(name: Str, rows: [Row]) -> Text {
-  seen = appearance(name)
+fn missing_parent(role: Str, name: Str, rows: [Row]) -> Text {
+  look_alike(role, name, without_parents(rows))
+    else "{role} \"{name}\" has no row. Add one, or leave the cell empty"
+}
+
+// Just the rows' names, for when their parents can't be made out. Of several that look alike, it
+// has the first.
+fn without_parents(rows: [Row]) -> Pedigree {
+  var pedigree = Pedigree.new()
   for row in rows {
-    twin = row.required("clone")
-    if appearance(twin) == seen { return likeness(name, twin, row.line) }
+    name = row.required("clone")
+    if pedigree.find_alike(name) is none { _ = pedigree.add(Clone { name, line: row.line }) }
   }
 
-  "\"{name}\" has no row. Add one, or leave the cell empty"
+  pedigree
 }
 
 spec fn describes_period(row: Row, name: Str, period: Period) -> Bool {
@@ -132,9 +145,7 @@ pub fn read_flowering(text: Str, pedigree: Pedigree) -> Map<CloneId, Period> {
 
 fn read_clone(row: Row, pedigree: Pedigree) -> CloneId {
   name = row.required("clone")
-  pedigree.find(name) else fail row.mistake(
-    mistaken_clone(name, pedigree) else "clone \"{name}\" isn't in {pedigree_file}"
-  )
+  look_up_clone(pedigree, name, () => row.mistake("clone \"{name}\" isn't in {pedigree_file}"))
 }
 
 fn read_date(row: Row, column: Str) -> Date {

@@ -158,12 +158,9 @@ fn show_sources(folder: Path, names: [Text]) -> u8 {
 }
 
 fn find_clone(pedigree: Pedigree, name: Str) -> CloneId {
-  wanted = unicode.trim(name)
-  pedigree.find(wanted) else fail Mistake {
-    file: input.pedigree_file,
-    line: none,
-    message: input.mistaken_clone(wanted, pedigree) else "there's no clone \"{name}\"",
-  }
+  input.look_up_clone(pedigree, unicode.trim(name), () => {
+    Mistake { file: input.pedigree_file, line: none, message: "there's no clone \"{name}\"" }
+  })
 }
 
 fn find_clones(pedigree: Pedigree, names: [Text]) -> Set<CloneId> {
