@@ -76,7 +76,7 @@ fn added_parent(pedigree: Pedigree, name: Str) -> CloneId {
 // Returns the rows' positions, with each after those of its parents. A parent has to have a row,
 // or else a misspelled name would pass for a stranger, and hide a relationship.
 fn parents_first(rows: [Row]) -> List<Int> {
-  positions = sheet.index_by(rows, "clone")
+  positions = sheet.index_by_unique(rows, "clone")
   var descents = List<(Int, Int)>()
   for at, row in rows {
     for column in ["mother", "father"] {
@@ -132,7 +132,7 @@ pub fn read_flowering(text: Str, pedigree: Pedigree) -> Map<CloneId, Period> {
   }
 
   rows = sheet.rows(flowering_file, text, flowering_columns)
-  _ = sheet.index_by(rows, "clone")
+  sheet.refuse_repeats(rows, "clone")
   var periods = Map<CloneId, Period>()
   for row in rows {
     clone = read_clone(row, pedigree)
@@ -202,7 +202,7 @@ pub fn read_map(text: Str, pedigree: Pedigree, periods: Map<CloneId, Period>) ->
   }
 
   rows = sheet.rows(map_file, text, map_columns)
-  _ = sheet.index_by(rows, "tree")
+  sheet.refuse_repeats(rows, "tree")
   if rows.is_empty() {
     fail Mistake { file: map_file, line: none, message: "there are no trees" }
   }

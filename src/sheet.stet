@@ -58,39 +58,19 @@ fn may_be_ditto(cell: Str) -> Bool {
   rest.bytes.first() is some(',' | '\r' | '\n') and cell.has('\n')
 }
 
-// The library's named reader isn't used, since it refuses a repeated heading that nobody reads.
-fn read_rows(file: Str, text: Str, columns: [Str]) -> List<Row> {
-  var reader = csv.reader(text, ',')
-  gaps = lines_of_spaces(text)
-  headings = read_headings(edit reader, gaps)
-  var places = Map<Text, Size>()
-  for column in columns {
-    places[column] = headings.find_where(heading => heading == column) else {
-      message = "there's no column \"{column}\". The first row has to name {columns.join(", ")}"
-      fail Mistake { file, line: none, message }
-    }
+// The library's reader, past the headings. `gaps` has the numbers of the lines that have only
+// spaces, since the library can't tell those from a quoted space.
+type Reader { inner: csv.Reader, gaps: Set<Int>, headings: List<Text> = [] }
 
-    if headings.count(heading => heading == column) > 1 {
-      fail csv.ParseError { line: reader.line, kind: :duplicate_column }
-    }
+fn Reader.new(text: Str) -> Reader {
+  var reader = Reader { inner: csv.reader(text, ','), gaps: lines_of_spaces(text) }
+  if reader.next() {
+    reader.headings = reader.inner.row.map(cell => unicode.trim(cell).lower_ascii())
   }
 
-  var found = List<Row>()
-  while next_row(edit reader, gaps) {
-    if reader.row.size != headings.size {
-      fail csv.ParseError { line: reader.line, kind: :wrong_cell_count }
-    }
-
-    if reader.row.all(cell => cell.is_blank()) { continue }
-    var cells = Map<Text, Text>()
-    for column, at in places { cells[column] = unicode.trim(reader.row[at]) }
-    found.push(Row { file, line: reader.line, cells })
-  }
-
-  found
+  reader
 }
 
-// The numbers of the lines that have only spaces. The reader can't tell them from a quoted space.
 fn lines_of_spaces(text: Str) -> Set<Int> {
   var found = Set<Int>()
   for at, line in without_byte_order_mark(text).lines() {
@@ -100,30 +80,56 @@ fn lines_of_spaces(text: Str) -> Set<Int> {
   found
 }
 
-// Moves to the next row that doesn't begin on one of the lines in `gaps`, if there is one.
-fn next_row(edit reader: csv.Reader, gaps: Set<Int>) -> Bool {
-  while reader.next() {
-    if not gaps.has(reader.line) { return true }
+// Moves to the next row that isn't a line of spaces, if there is one.
+fn Reader.next(edit self) -> Bool {
+  while @inner.next() {
+    if not @gaps.has(@inner.line) { return true }
   }
 
   false
 }
 
-fn read_headings(edit reader: csv.Reader, gaps: Set<Int>) -> List<Text> {
-  if not next_row(edit reader, gaps) { return [] }
-  reader.row.map(cell => unicode.trim(cell).lower_ascii())
+fn Reader.place_of(self, column: Str) -> Size? {
+  @headings.find_where(heading => heading == column)
+}
+
+// The library's named reader isn't used, since it refuses a repeated heading that nobody reads.
+fn read_rows(file: Str, text: Str, columns: [Str]) -> List<Row> {
+  var reader = Reader(text), places = Map<Text, Size>()
+  for column in columns {
+    places[column] = reader.place_of(column) else {
+      message = "there's no column \"{column}\". The first row has to name {columns.join(", ")}"
+      fail Mistake { file, line: none, message }
+    }
+
+    if reader.headings.count(heading => heading == column) > 1 {
+      fail csv.ParseError { line: reader.inner.line, kind: :duplicate_column }
+    }
+  }
+
+  var found = List<Row>()
+  while reader.next() {
+    if reader.inner.row.size != reader.headings.size {
+      fail csv.ParseError { line: reader.inner.line, kind: :wrong_cell_count }
+    }
+
+    if reader.inner.row.all(cell => cell.is_blank()) { continue }
+    var cells = Map<Text, Text>()
+    for column, at in places { cells[column] = unicode.trim(reader.inner.row[at]) }
+    found.push(Row { file, line: reader.inner.line, cells })
+  }
+
+  found
 }
 
 // Returns the text with `value` in this column of the rows that begin on these lines, and all else
 // as it was written. `rows` has to have accepted the text, with this column.
 pub fn with_cells(text: Str, column: Str, lines: Set<Int>, value: Str) -> Text {
   {
-    var reader = csv.reader(text, ','), changes = List<csv.Change>()
-    headings = read_headings(edit reader, lines_of_spaces(text))
-    place =
-      headings.find_where(heading => heading == column) else panic("the column was read before")
+    var reader = Reader(text), changes = List<csv.Change>()
+    place = reader.place_of(column) else panic("the column was read before")
     while reader.next() {
-      if lines.has(reader.line) { changes.push(:set(reader.row_number, place, value)) }
+      if lines.has(reader.inner.line) { changes.push(:set(reader.inner.row_number, place, value)) }
     }
 
     csv.with_changes(text, csv.Writer.for_programs(','), changes)
@@ -148,8 +154,11 @@ pub fn Row.required(self, column: Str) -> Str {
   @optional(column) else fail @mistake("\"{column}\" is empty")
 }
 
-// Returns each row's position by its cell in `column`, which no two rows may share.
-pub fn index_by(rows: [Row], column: Str) -> Map<Text, Size> {
+// Fails if two rows have the same cell in `column`, or one has none.
+pub fn refuse_repeats(rows: [Row], column: Str) { _ = index_by_unique(rows, column) }
+
+// Returns each row's position by its cell in `column`, and refuses a repeated or empty one.
+pub fn index_by_unique(rows: [Row], column: Str) -> Map<Text, Size> {
   var positions = Map<Text, Size>()
   for at, row in rows {
     name = row.required(column)
