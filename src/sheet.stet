@@ -13,7 +13,8 @@ pub Mistake is Shown {
   }
 }
 
-pub type Row { file: Text, pub readonly line: Int, cells: Map<Text, Text> }
+// `cells` has a cell for each of the `columns` that were asked for, which all the rows share.
+pub type Row { file: Text, pub readonly line: Int, columns: Frozen<List<Text>>, cells: List<Text> }
 
 pub fn rows(file: Str, text: Str, columns: [Str]) -> List<Row> {
   if find_ditto(text) is some(line) {
@@ -95,9 +96,9 @@ fn Reader.place_of(self, column: Str) -> Size? {
 
 // The library's named reader isn't used, since it refuses a repeated heading that nobody reads.
 fn read_rows(file: Str, text: Str, columns: [Str]) -> List<Row> {
-  var reader = Reader(text), places = Map<Text, Size>()
+  var reader = Reader(text), places = List<Size>()
   for column in columns {
-    places[column] = reader.place_of(column) else {
+    place = reader.place_of(column) else {
       message = "there's no column \"{column}\". The first row has to name {columns.join(", ")}"
       fail Mistake { file, line: none, message }
     }
@@ -105,8 +106,11 @@ fn read_rows(file: Str, text: Str, columns: [Str]) -> List<Row> {
     if reader.headings.count(heading => heading == column) > 1 {
       fail csv.ParseError { line: reader.inner.line, kind: :duplicate_column }
     }
+
+    places.push(place)
   }
 
+  names = Frozen.of(columns.map(column => Text(column)))
   var found = List<Row>()
   while reader.next() {
     if reader.inner.row.size != reader.headings.size {
@@ -114,9 +118,8 @@ fn read_rows(file: Str, text: Str, columns: [Str]) -> List<Row> {
     }
 
     if reader.inner.row.all(cell => cell.is_blank()) { continue }
-    var cells = Map<Text, Text>()
-    for column, at in places { cells[column] = unicode.trim(reader.inner.row[at]) }
-    found.push(Row { file, line: reader.inner.line, cells })
+    cells = places.map(at => Text(unicode.trim(reader.inner.row[at])))
+    found.push(Row { file, line: reader.inner.line, columns: names, cells })
   }
 
   found
@@ -146,7 +149,9 @@ pub fn Row.invalid(self, column: Str, expected: Str) -> Mistake {
 
 // Returns none if the cell is empty.
 pub fn Row.optional(self, column: Str) -> Str? {
-  cell = @cells.get(column) else panic("only the columns that were asked for are read")
+  at = @columns.find_where(name => name == column)
+    else panic("only the columns that were asked for are read")
+  cell = @cells[at]
   if cell.is_empty() { none } else { cell }
 }
 
