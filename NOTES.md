@@ -26,14 +26,15 @@ These are the rules that neither SPEC.md nor README.md gives.
 ### Reading
 - Wherever a name is given, in a file or on the command line, it has to match exactly, apart from
   spaces of any kind around it. In judging whether two clones' names look alike, the invisible
-  characters are the control characters and those that Unicode calls ignorable by default. A tab or a
-  line break is a kind of space, and a space at either end doesn't count, even behind an invisible
+  characters are the control characters and those that Unicode calls ignorable by default. A tab or
+  a line break is a kind of space, and a space at either end doesn't count, even behind an invisible
   character.
 - Column names and statuses may be in any case. Only a column that's ignored may repeat a heading.
 - Ditto marks are looked for first, in every column and in the headings, and count even if no later
   quote closes the cell.
 - An unknown parent is related to nobody, and isn't inbred. But a row for a parent called "unknown"
-  is a clone like any other, and makes relatives of all its offspring. One clone may be both parents.
+  is a clone like any other, and makes relatives of all its offspring. One clone may be both
+  parents.
 - A dead tree still needs a position, and a clone in the pedigree. Two trees may share a position,
   which is in the first band.
 - Positions and bands are rounded to six decimal places, and a weight may have no more. Coordinates
@@ -44,8 +45,8 @@ These are the rules that neither SPEC.md nor README.md gives.
 - Flowering comes round every year, so only the months and days of two periods are compared. A
   period may run over New Year, and one that ends a year or more after its start is refused. An
   overlap of more than a day doesn't add to the weight.
-- A tree's own pollen, and pollen from outside the orchard, are left out. Pollen from another copy of
-  its clone counts among its sources, and sets seed.
+- A tree's own pollen, and pollen from outside the orchard, are left out. Pollen from another copy
+  of its clone counts among its sources, and sets seed.
 - A close relative of another clone counts toward `--min-partners`.
 - The inbreeding of the seed is the mean, over the trees that get pollen, of each one's kinship with
   all its partners, averaged by weight. It's 0 if none gets pollen, and is estimated from below to
@@ -74,8 +75,8 @@ These are the rules that neither SPEC.md nor README.md gives.
 
 - Only a tree that's barred at the end is listed as one that must stay, so one that `--most` alone
   leaves isn't. Every barred candidate is listed among the close relatives. A barred culled tree is
-  listed among the culled trees, unless `--most` stopped the plan before its turn came. So a tree may
-  be in both lists.
+  listed among the culled trees, unless `--most` stopped the plan before its turn came. So a tree
+  may be in both lists.
 
 ### Saving
 - `--save` writes a map even if no tree is proposed.

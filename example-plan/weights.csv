@@ -1,0 +1,3 @@
+up_to,weight
+6,1
+9,0.5
