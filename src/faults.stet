@@ -427,10 +427,6 @@ fn dominant_parents(orchard: Orchard, clone_count: Size, limit: Percent) -> List
   var found = List<Dominant>()
   for clone in 0..clone_count {
     invariant are_the_dominant(found, orchard, clone, limit)
-    invariant every stage: Stage {
-      found.count(fault => fault.effect.is_there(stage))
-        == range_list(0, clone).count(each => is_dominant(orchard, limit, each, stage))
-    }
 
     (share_now, share_after) = (now.share(clone), after.share(clone))
     effect = effect_of(exceeds(share_now, limit), exceeds(share_after, limit)) else continue

@@ -99,6 +99,8 @@ pub fn crop(orchard: Orchard, clone_count: Size, stage: Stage) -> Crop {
   var estimate = Crop { parentages: List.filled(clone_count, 0), total: 0 }
   for id, tree in orchard.trees {
     invariant estimate.parentages.size == clone_count
+
+    // So far it's the crop of the first `id` trees.
     invariant estimate.total == 2 * seeds_per_tree * bearers(orchard, stage, id)
     invariant every clone in 0..clone_count {
       estimate.parentages[clone] == parentages_of(orchard, clone, stage, id)
